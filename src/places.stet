@@ -1,0 +1,86 @@
+// The tree of places that a postcode narrows through: LS, LS11, LS11 5 and LS11 5AB.
+// Places are compared part by part and never as text, which is what keeps LS1 apart from LS10.
+
+pub type Letter = u8 where 'A' <= it <= 'Z'
+pub type Digit = u8 where it <= 9
+pub type DistrictNumber = u8 where it <= 99
+
+pub data Area { first: Letter, second: Letter? }
+
+// A district with a letter, such as E1W, is beside E1 and not inside it.
+pub data District { area: Area, number: DistrictNumber, letter: Letter? }
+  where letter is none or number <= 9
+
+pub data Sector { district: District, digit: Digit }
+pub data Postcode { sector: Sector, first: Letter, second: Letter }
+
+pub type Place = area(Area) | district(District) | sector(Sector) | unit(Postcode)
+
+// How specific a place is.
+pub type Level = Int where 0 <= it <= 3
+
+pub fn Place.level(self) -> Level {
+  match self {
+    :area(_) => 0
+    :district(_) => 1
+    :sector(_) => 2
+    :unit(_) => 3
+  }
+}
+
+// Returns the place at `level` that this one is in, or itself if it's already that wide.
+pub fn Place.widened(self, level: Level) -> Place {
+  match self {
+    :unit(postcode) if level == 2 => :sector(postcode.sector)
+    :unit(postcode) if level == 1 => :district(postcode.sector.district)
+    :unit(postcode) if level == 0 => :area(postcode.sector.district.area)
+    :sector(sector) if level == 1 => :district(sector.district)
+    :sector(sector) if level == 0 => :area(sector.district.area)
+    :district(district) if level == 0 => :area(district.area)
+    else => self
+  }
+}
+
+// A place contains itself.
+pub fn Place.contains(self, other: Place) -> Bool { other.widened(@level()) == self }
+
+// A place has a postcode just when all of its parts are that postcode's.
+pub proof fn only_whole_parts_match(place: Place, postcode: Postcode) {
+  claim place.contains(:unit(postcode)) == match place {
+    :area(area) => postcode.sector.district.area == area
+    :district(district) => postcode.sector.district == district
+    :sector(sector) => postcode.sector == sector
+    :unit(other) => postcode == other
+  }
+}
+
+fn letter_text(letter: Letter?) -> Text {
+  if letter is some(byte) { "{Char(byte)}" } else { "" }
+}
+
+pub Area is Shown {
+  fn text(self) -> Text { "{Char(@first)}{letter_text(@second)}" }
+}
+
+pub District is Shown {
+  fn text(self) -> Text { "{@area}{@number}{letter_text(@letter)}" }
+}
+
+pub Sector is Shown {
+  fn text(self) -> Text { "{@district} {@digit}" }
+}
+
+pub Postcode is Shown {
+  fn text(self) -> Text { "{@sector}{Char(@first)}{Char(@second)}" }
+}
+
+pub Place is Shown {
+  fn text(self) -> Text {
+    match self {
+      :area(area) => area.text()
+      :district(district) => district.text()
+      :sector(sector) => sector.text()
+      :unit(postcode) => postcode.text()
+    }
+  }
+}

@@ -1,0 +1,69 @@
+// Reads places as people type them, in either case and with their spacing repaired.
+import ./places { Area, Digit, District, Letter, Place, Postcode, Sector }
+
+// Puts ASCII letters in capitals, and turns each kind of space, such as a no-break one, into ' '.
+pub fn normalized(text: Str) -> Text {
+  var plain = ""
+  for char in text.chars {
+    plain.push_char(if char.is_space() { ' ' } else { char })
+  }
+
+  plain.upper_ascii()
+}
+
+fn without_spaces(bytes: [u8]) -> List<u8> { bytes.filter(byte => byte != ' ') }
+
+fn digit_of(byte: u8) -> Digit? { Digit.of(try byte.to_digit(10)) }
+
+fn area_of(bytes: [u8]) -> Area? {
+  match bytes {
+    [first] => Area { first: try Letter.of(first), second: none }
+    [first, second] => Area { first: try Letter.of(first), second: try Letter.of(second) }
+    else => none
+  }
+}
+
+fn district_of(bytes: [u8]) -> District? {
+  number_at = try bytes.find_where(byte => byte.is_digit())
+  area = try area_of(bytes[..number_at])
+  leading = try digit_of(bytes[number_at])
+  match bytes[number_at + 1..] {
+    [] => District { area, number: leading, letter: none }
+    [last] if last.is_letter() => District { area, number: leading, letter: try Letter.of(last) }
+    [last] if leading != 0 => District {
+      area,
+      number: leading * 10 + (try digit_of(last)),
+      letter: none,
+    }
+    else => none
+  }
+}
+
+fn sector_of(bytes: [u8]) -> Sector? {
+  digit = try digit_of(try bytes.last())
+  Sector { district: try district_of(bytes[..bytes.size - 1]), digit }
+}
+
+fn postcode_of(bytes: [u8]) -> Postcode? {
+  [first, second] = bytes.last_items(2) else return none
+  Postcode {
+    sector: try sector_of(bytes[..bytes.size - 2]),
+    first: try Letter.of(first),
+    second: try Letter.of(second),
+  }
+}
+
+// A whole postcode ends in a digit and two letters, so it has one reading wherever its spaces are.
+pub fn parse_postcode(text: Str) -> Postcode? { postcode_of(without_spaces(normalized(text))) }
+
+// A sector needs the space before its digit, since that's all that tells LS1 1 from LS11.
+pub fn parse_place(text: Str) -> Place? {
+  plain = normalized(text)
+  bytes = without_spaces(plain)
+  if postcode_of(bytes) is some(postcode) { return :unit(postcode) }
+  ends_in_lone_digit = plain.trim().bytes.last_items(2) is [' ', '0'..='9']
+  if ends_in_lone_digit and sector_of(bytes) is some(sector) { return :sector(sector) }
+  if district_of(bytes) is some(district) { return :district(district) }
+  if plain.trim().has(' ') { return none }  // "E N" is likelier two areas with no comma than EN.
+  :area(try area_of(bytes))
+}
