@@ -54,6 +54,25 @@ pub proof fn only_whole_parts_match(place: Place, postcode: Postcode) {
   }
 }
 
+// Returns the place that follows this one in a range. A range stays inside one wider place, and
+// one of numbered districts leaves out those with letters.
+pub fn Place.successor(self) -> Place? {
+  match self {
+    :area(_) => none
+    :district(district) => if district.letter is some(letter) {
+      :district(District { ..district, letter: try Letter.of(letter + 1) })
+    } else {
+      :district(District { ..district, number: try DistrictNumber.of(district.number + 1) })
+    }
+    :sector(sector) => :sector(Sector { ..sector, digit: try Digit.of(sector.digit + 1) })
+    :unit(postcode) => if Letter.of(postcode.second + 1) is some(second) {
+      :unit(Postcode { ..postcode, second })
+    } else {
+      :unit(Postcode { ..postcode, first: try Letter.of(postcode.first + 1), second: 'A' })
+    }
+  }
+}
+
 fn letter_text(letter: Letter?) -> Text {
   if letter is some(byte) { "{Char(byte)}" } else { "" }
 }

@@ -1,0 +1,52 @@
+fn expanded(typed: Str) -> Text {
+  parse_entries(typed)
+    .map(entry => if entry.sign is :excepted { "!{entry.place}" } else { "{entry.place}" })
+    .join(",")
+}
+
+test "the spec's line" {
+  expect expanded("LS1-6, LS11 5-9, !LS4 2")
+    == "LS1,LS2,LS3,LS4,LS5,LS6,LS11 5,LS11 6,LS11 7,LS11 8,LS11 9,!LS4 2"
+}
+
+test "each kind of range, with its end short or in full" {
+  expect expanded(each("LS9-11", "ls9 - LS11", "LS 9- 11")) == "LS9,LS10,LS11"
+  expect expanded(each("EC1A-C", "EC1A-EC1C")) == "EC1A,EC1B,EC1C"
+  expect expanded(each("!LS1 0-1", "! LS1 0 - LS1 1")) == "!LS1 0,!LS1 1"
+  expect expanded(each("LS1 4AZ-BB", "ls14az-ls14bb")) == "LS1 4AZ,LS1 4BA,LS1 4BB"
+}
+
+test "the ends of what a list can hold" {
+  expect expanded(" ") == ""
+  expect expanded("LS3-3") == "LS3"
+  expect parse_entries("LS0-99").size == 100
+  expect parse_entries("LS1 1AA-ZZ").size == 676
+}
+
+test "a range that falls, or leaves its wider place, is refused" {
+  typed = each(
+    "LS6-1",
+    "LS1-",
+    "LS1-100",
+    "LS1-BD6",
+    "L1-S6",
+    "LS1-6 2",
+    "LS1 5-LS2 6",
+    "LS1 5-10",
+    "E1-E1W",
+    "W1A-W2B",
+    "LS1 4AA-LS1 5AB",
+    "LA-LS",
+    "LS1-3-5",
+  )
+  expect parse_entries(typed) fails BadEntry { fault: :not_a_range, .. }
+}
+
+test "a missing comma or a stray one is refused" {
+  expect parse_entries(each("LS1 LS2", "LS1, 3", "!!LS1")) fails BadEntry {
+    fault: :not_a_place,
+    ..,
+  }
+
+  expect parse_entries(each("LS1,", "LS1,,LS2", "!")) fails BadEntry { fault: :blank, .. }
+}
