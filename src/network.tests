@@ -1,0 +1,53 @@
+import ./entries
+import ./spelling
+
+fn place(text: Str) -> Place { spelling.parse_place(text) else panic("not a place") }
+
+// `lines` has the entries of each territory, with a "|" between territories.
+fn network_of(lines: Str) -> Network {
+  var network = Network()
+  for territory, line in lines.split('|').list() {
+    for entry in entries.parse_entries(line) { network.add(territory, entry) }
+  }
+
+  network
+}
+
+fn servers_of(lines: Str, postcode: Str) -> List<TerritoryId> {
+  network_of(lines).servers(place(postcode)).keys().sorted()
+}
+
+test "the spec's line" {
+  line = "LS1-6, LS11 5-9, !LS4 2"
+  for served in ["LS1 4AP", "LS6 9ZZ", "LS4 1AA", "LS11 5AA"] {
+    expect servers_of(line, served) == [0]
+  }
+
+  for gap in ["LS10 1AA", "LS7 1AA", "LS4 2AA", "LS11 4ZZ", "L1 1AA"] {
+    expect servers_of(line, gap).is_empty()
+  }
+}
+
+test "the most specific entry wins" {
+  lines = "LS4 2 | LS | LS4 2AB | LS4"
+  expect servers_of(lines, "LS4 2AB") == [2]
+  expect servers_of(lines, "LS4 2AA") == [0]
+  expect servers_of(lines, "LS4 1AB") == [3]
+  expect servers_of(lines, "LS42 1AB") == [1]
+}
+
+test "equal claims conflict, and a range is as specific as its members" {
+  expect servers_of("LS1-6 | LS4 | LS | LS3-4", "LS4 1AA") == [0, 1, 3]
+  expect servers_of("LS4 | LS4 | LS4 1", "LS4 1AA") == [2]
+  expect servers_of("LS1-6, LS4", "LS4 1AA") == [0]
+}
+
+test "an exception withdraws only its own line's claim" {
+  expect servers_of("LS4, !LS4 2 | LS", "LS4 2AA") == [1]
+  expect servers_of("LS4, !LS4 2 | LS4", "LS4 2AA") == [1]
+}
+
+test "an exception beats an equal claim on its line, but not a narrower one" {
+  expect servers_of(each("LS1-6, !LS4", "!LS4, LS1-6"), "LS4 1AA").is_empty()
+  expect servers_of("LS, !LS4, LS4 1", "LS4 1AA") == [0]
+}
