@@ -1,0 +1,46 @@
+// Finds the postcode in a line of address.
+import ./places { Postcode }
+import ./spelling
+
+const separators = ascii_set(",;\t\"()")
+const longest_postcode = 7  // Without its space, as in EC1A1BB.
+
+const countries: List<Text> = [
+  "UK", "U.K", "GB", "UNITED KINGDOM", "GREAT BRITAIN", "ENGLAND", "SCOTLAND", "WALES",
+  "NORTHERN IRELAND",
+]
+
+fn without_country(part: Str) -> Str {
+  for country in countries {
+    if part.strip_suffix(country) is some(rest) and rest.ends_with(" ") { return rest }
+  }
+
+  part
+}
+
+// Each postcode that the last few words of `part` can be joined into.
+fn endings(part: Str) -> List<Postcode> {
+  if spelling.parse_postcode(part) is some(whole) { return [whole] }
+  words = part.words().list()
+  var found = List<Postcode>(), joined = ""
+  for word in reverse words.last_items(longest_postcode) {
+    joined = "{word}{joined}"
+    if spelling.parse_postcode(joined) is some(postcode) { found.push(postcode) }
+  }
+
+  found
+}
+
+// Returns every postcode that the address could be taken to have, so that none is a guess.
+// A postcode has to end a part of the address, or "Unit B2 1st Floor" would be in Birmingham.
+pub fn readings(address: Str) -> List<Postcode> {
+  var found = Set<Postcode>()
+  for typed in address.split_in(separators) {
+    part = spelling.normalized(typed)
+
+    // The country goes first, or "LS11 UK" would be read as LS1 1UK.
+    found.extend(endings(without_country(part.trim().trim_suffix("."))))
+  }
+
+  found.keys()
+}

@@ -1,0 +1,43 @@
+fn found_in(address: Str) -> Text {
+  readings(address).map(postcode => postcode.text()).join(", ")
+}
+
+test "the postcode is found, however the address is laid out" {
+  address = each(
+    "ls115ab",
+    "L S 11 5 AB",
+    "2 Mill St Leeds LS11 5AB",
+    "2 Mill St, Leeds ls1 15ab.",
+    "2 Mill St, Leeds LS11\u{a0}5AB United Kingdom",
+    "2 Mill St, LS11 5AB, West Yorkshire",
+    "17,\"2 Mill St, Leeds\",\"LS11 5AB\",fragile",
+    "17\tLS115AB\tfragile",
+    "Unit B2 1st Floor, Leeds LS11 5AB (side door)",
+    "Leeds LS11 5AB, LS115AB",
+  )
+  expect found_in(address) == "LS11 5AB"
+}
+
+test "no postcode is made out of scraps" {
+  address = each(
+    "",
+    "Unit B2 1st Floor, Leeds",
+    "Leeds LS11",
+    "Leeds LS11 5",
+    "Leeds LS11 UK",
+    "LS11 GB",
+    "LS11\tGB",
+    "LeedsLS115AB",
+    "LS11 5ABC",
+  )
+  expect found_in(address) == ""
+}
+
+test "an address that could mean two postcodes gives both" {
+  expect found_in("LS1 4AP, LS2 7EW") == "LS1 4AP, LS2 7EW"
+  expect found_in("Mill St L S1 4AP") == "S1 4AP, LS1 4AP"
+}
+
+test "any postcode is found at the end of an address" (postcode: Postcode) {
+  expect readings("2 Mill St, Leeds {postcode}") == [postcode]
+}
