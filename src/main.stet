@@ -10,6 +10,7 @@ import ./territories { TerritoryFile }
 // TERRITORIES has a line for each, such as "Central: LS1-6, LS11 5-9, !LS4 2".
 type Command =
   | assign(Lookup)  // print the territory that serves each address
+  | check(Lookup)   // report the conflicts and gaps in a list of postcodes
 
 data Lookup {
   territories: cli.File,
@@ -58,9 +59,22 @@ fn assign(options: Lookup) -> Exit {
   exit
 }
 
+fn check(options: Lookup) -> Exit {
+  file = parse_territories(options.territories.text(), io.read(options.territories.path()))
+  var audit = reports.Audit()
+  io.with_stdout(print => each_listed(options.list?.path(), (line_number, listed) => {
+    finding = reports.assign(file, listed)
+    if audit.record(finding) { print(finding.row(file, "line {line_number}: {listed}")) }
+  }))
+
+  io.print_error(audit.summary())
+  if audit.is_clean() { :success } else { :findings }
+}
+
 fn run(command: Command) -> Exit {
   match command {
     :assign(options) => assign(options)
+    :check(options) => check(options)
   }
 }
 

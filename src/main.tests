@@ -62,3 +62,32 @@ test "a reader that goes away ends the tool with 141" with scenarios {
     expect process.wait_for_exit(1m) == 141
   })
 }
+
+test "check reports each conflict and gap once, and each line that it can't read" with scenarios {
+  with_tool(() => {
+    write_file("list", "postcode\nLS1 4AP\nls61aa\n\nLS4 2AB\nLS6 1AA\nls14ap\nLS10 1AA\n")
+    rows = [
+      "unreadable\t-\t-\tline 1: postcode\n",
+      "conflict\tLS6 1AA\tCentral, North\tline 3: ls61aa\n",
+      "gap\tLS4 2AB\t-\tline 5: LS4 2AB\n",
+      "gap\tLS10 1AA\t-\tline 8: LS10 1AA\n",
+    ]
+    expect run_command("check leeds list") == CommandResult {
+      exit_code: 1,
+      stdout: rows.join(""),
+      stderr: "4 postcodes: 1 served, 1 conflict, 2 gaps; 1 line with no clear postcode\n",
+    }
+  })
+}
+
+test "check passes only a list that's wholly served" with scenarios {
+  with_tool(() => {
+    expect run_command("check leeds list")
+      == CommandResult { stderr: "1 postcode: 1 served, 0 conflicts, 0 gaps\n" }
+    expect run_command("check leeds")
+      == CommandResult { stderr: "0 postcodes: 0 served, 0 conflicts, 0 gaps\n" }
+    for line in ["LS6 1AA", "LS9 1AA", "Leeds", "LS1 1AA, LS2 1AA"] {
+      expect run_command("check leeds", input: line).exit_code == 1
+    }
+  })
+}

@@ -49,3 +49,32 @@ pub fn Finding.row(self, file: TerritoryFile, detail: Str) -> Text {
   shown = printf.replace_control_chars(detail.replace("\t", " "))
   "{@status.name}\t{cell(postcodes)}\t{cell(names)}\t{shown}\n"
 }
+
+// What's wrong with a list of postcodes so far. A postcode that's listed twice counts once.
+pub type Audit { seen: Set<Postcode>, counts: Map<Status, Int> }
+
+pub fn Audit.new() -> Audit { Audit { seen: Set(), counts: Map() } }
+
+// Returns whether the finding is a new problem, which needs a row.
+pub fn Audit.record(edit self, finding: Finding) -> Bool {
+  if finding.postcodes is [postcode] and not @seen.add(postcode) { return false }
+  @counts.increment(finding.status)
+  finding.status is not :served
+}
+
+pub fn Audit.is_clean(self) -> Bool { @counts.all((status, _) => status is :served) }
+
+fn Audit.count(self, status: Status) -> Int { @counts.get(status) else 0 }
+
+pub fn Audit.summary(self) -> Text {
+  postcodes = @seen.size.with_noun("postcode", "postcodes")
+  conflicts = @count(:conflict).with_noun("conflict", "conflicts")
+  gaps = @count(:gap).with_noun("gap", "gaps")
+  var text = "{postcodes}: {@count(:served).with_commas()} served, {conflicts}, {gaps}"
+  unclear = @count(:unreadable) + @count(:ambiguous)
+  if unclear > 0 {
+    text.add("; {unclear.with_noun("line", "lines")} with no clear postcode")
+  }
+
+  text
+}
