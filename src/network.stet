@@ -1,6 +1,8 @@
 // The entries of all territories, and the rule for which of them serves a place.
+part transfer, lemmas
+
 import ./entries { Entry, Sign }
-import ./places { Level, Place }
+import ./places { Level, Place, Postcode }
 
 pub type TerritoryId = Size
 

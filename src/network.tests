@@ -51,3 +51,14 @@ test "an exception beats an equal claim on its line, but not a narrower one" {
   expect servers_of(each("LS1-6, !LS4", "!LS4, LS1-6"), "LS4 1AA").is_empty()
   expect servers_of("LS, !LS4, LS4 1", "LS4 1AA") == [0]
 }
+
+test "a transfer takes all that it names, even from a gap, a conflict or a narrower entry" {
+  var network = network_of("LS1-6, !LS4 2 | LS4 5, LS4 6AB, LS40 | LS4 5, LS6")
+  network.hand_over(place("LS4"), 3)
+  for moved in ["LS4 1AA", "LS4 2AA", "LS4 5AA", "LS4 6AB"] {
+    expect network.servers(place(moved)).keys() == [3]
+  }
+
+  expect network.servers(place("LS40 1AA")).keys() == [1]
+  expect network.servers(place("LS6 1AA")).keys() == [0, 2]
+}

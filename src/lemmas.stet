@@ -1,0 +1,41 @@
+// Why an edit to some entries leaves a postcode's servers as they were. None of this runs.
+part of network
+
+pub spec fn same_servers(a: Network, b: Network, postcode: Postcode) -> Bool {
+  every who: TerritoryId {
+    a.serves(who, :unit(postcode)) == b.serves(who, :unit(postcode))
+  }
+}
+
+spec fn same_outside(a: Network, b: Network, place: Place) -> Bool {
+  every who: TerritoryId, at: Place { place.contains(at) or a.sign(who, at) == b.sign(who, at) }
+}
+
+proof fn only_enclosing_entries_count(a: Network, b: Network, place: Place, postcode: Postcode) {
+  require same_outside(a, b, place), not place.contains(:unit(postcode))
+  claim same_servers(a, b, postcode)
+
+  prove every level in 0..4 { not place.contains(Place.unit(postcode).widened(level)) }
+}
+
+proof fn lone_claim_wins(network: Network, place: Place, territory: TerritoryId) {
+  require every who: TerritoryId { (network.sign(who, place) == :claimed) == (who == territory) }
+  claim network.serves_alone(territory, place) by { cases place }
+
+  prove network.claims_at(territory, place, place.level())
+}
+
+// With no entry between a postcode and a place around it, the two have the same servers.
+proof fn served_as_a_whole(network: Network, place: Place, postcode: Postcode) {
+  claim if place.contains(:unit(postcode)) and every who: TerritoryId, at: Place {
+    if at != place and place.contains(at) and at.contains(:unit(postcode)) {
+      network.sign(who, at) is none
+    }
+  } {
+    every who: TerritoryId {
+      network.serves(who, :unit(postcode)) == network.serves(who, place)
+    }
+  } by {
+    cases place
+  }
+}
