@@ -39,3 +39,21 @@ proof fn served_as_a_whole(network: Network, place: Place, postcode: Postcode) {
     cases place
   }
 }
+
+proof fn only_claims_count(a: Network, b: Network, postcode: Postcode) {
+  require every who: TerritoryId, level: Level {
+    a.claims_at(who, :unit(postcode), level) == b.claims_at(who, :unit(postcode), level)
+  }
+
+  claim same_servers(a, b, postcode)
+}
+
+proof fn idle_exceptions_do_nothing(a: Network, b: Network, postcode: Postcode) {
+  require every who: TerritoryId, at: Place {
+    if a.is_idle(who, at) { b.sign(who, at) is none } else { b.sign(who, at) == a.sign(who, at) }
+  }
+
+  claim same_servers(a, b, postcode)
+
+  only_claims_count(a, b, postcode)
+}

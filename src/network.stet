@@ -1,8 +1,8 @@
 // The entries of all territories, and the rule for which of them serves a place.
-part transfer, lemmas
+part transfer, compaction, lemmas
 
 import ./entries { Entry, Sign }
-import ./places { Level, Place, Postcode }
+import ./places { Digit, District, Level, Place, Postcode, Sector }
 
 pub type TerritoryId = Size
 

@@ -75,7 +75,7 @@ fn Network.make_sole_server(edit self, place: Place, to: TerritoryId) {
   proof lone_claim_wins(self, place, to)
 }
 
-pub fn Network.hand_over(edit self, place: Place, to: TerritoryId) {
+fn Network.hand_over(edit self, place: Place, to: TerritoryId) {
   claim every postcode: Postcode, who: TerritoryId {
     @serves(who, :unit(postcode))
       == if place.contains(:unit(postcode)) {
@@ -105,4 +105,43 @@ pub fn Network.hand_over(edit self, place: Place, to: TerritoryId) {
   } by {
     only_enclosing_entries_count(before, self, place, postcode)
   }
+}
+
+// The postcodes in `named` are served by `to` alone, and every other by whoever served it before.
+pub spec fn is_transfer(before: Network, after: Network, named: [Place], to: TerritoryId) -> Bool {
+  every postcode: Postcode, who: TerritoryId {
+    after.serves(who, :unit(postcode))
+      == if named.any(place => place.contains(:unit(postcode))) {
+        who == to
+      } else {
+        before.serves(who, :unit(postcode))
+      }
+  }
+}
+
+fn districts_around(named: [Place]) -> Set<District> {
+  var districts = Set<District>()
+  for place in named {
+    if place.level() > 1 and place.widened(1) is :district(district) { districts.add(district) }
+  }
+
+  districts
+}
+
+pub fn Network.transfer(edit self, named: [Place], to: TerritoryId) {
+  claim is_transfer(old self, self, named, to)
+
+  for done, place in named {
+    invariant is_transfer(old self, self, named[..done], to)
+
+    @hand_over(place, to)
+  }
+
+  for district in districts_around(named) {
+    invariant is_transfer(old self, self, named, to)
+
+    @merge_sectors(district, to)
+  }
+
+  self = @without_idle_exceptions()
 }
