@@ -66,3 +66,30 @@ pub fn parse_entries(typed: Str) -> List<Entry> {
 
   found
 }
+
+type Run { sign: Sign, first: Place, last: Place }
+
+fn Run.notation(self) -> Text {
+  mark = if @sign is :excepted { "!" } else { "" }
+  if @first == @last { return "{mark}{@first}" }
+  "{mark}{@first}-{@last.text().trim_prefix(stem(@first))}"
+}
+
+// Writes claims and then exceptions, each in order, with neighbors joined into ranges.
+pub fn format_entries(listed: [Entry]) -> Text {
+  var runs = List<Run>()
+
+  // Places that can share a range have the same stem.
+  for entry in listed.sorted_by(
+    entry => (entry.sign is :excepted, stem(entry.place), entry.place.sort_key())
+  ) {
+    if runs.last() is some(run) and run.sign == entry.sign and run.last.successor() == entry.place {
+      runs[runs.size - 1].last = entry.place
+    } else {
+      runs.push(Run { sign: entry.sign, first: entry.place, last: entry.place })
+    }
+  }
+
+  runs.sort_by(run => (run.sign is :excepted, run.first.sort_key()))
+  runs.map(run => run.notation()).join(", ")
+}

@@ -50,3 +50,30 @@ test "a missing comma or a stray one is refused" {
 
   expect parse_entries(each("LS1,", "LS1,,LS2", "!")) fails BadEntry { fault: :blank, .. }
 }
+
+fn rewritten(typed: Str) -> Text { format_entries(parse_entries(typed)) }
+
+test "neighbors are joined into ranges" {
+  expect rewritten("!LS4 2, ls11 9, LS4-6, LS11 5-8, LS1, LS3, LS2") == "LS1-6, LS11 5-9, !LS4 2"
+  expect rewritten("LS10, LS9, LS2, L, LS9 1, BD") == "BD, L, LS2, LS9-10, LS9 1"
+  expect rewritten("E1, E1W, E2, EC1A, EC1B") == "E1-2, E1W, EC1A-B"
+  expect rewritten("LS1 4AZ, LS1 4BA") == "LS1 4AZ-BA"
+}
+
+test "a range never bridges a hole, a sign or a wider place" {
+  typed = each("LS1, LS3", "LS1, !LS2", "LS1 9, LS2 0", "LS1 4ZZ, LS1 5AA", "L1, LS2", "LA, LB", "")
+  expect rewritten(typed) == typed
+}
+
+test "entries read back as they're written" (starts: List<(Entry, u8)>) {
+  var listed = Set<Entry>()
+  for (start, length) in starts {
+    var place = start.place
+    for _ in 0..=length % 32 {
+      listed.add(Entry { sign: start.sign, place })
+      place = place.successor() else break
+    }
+  }
+
+  expect Set.of(parse_entries(format_entries(listed.keys()))) == listed
+}

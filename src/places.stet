@@ -73,6 +73,17 @@ pub fn Place.successor(self) -> Place? {
   }
 }
 
+// A key that puts LS2 before LS10, and a place just before those inside it.
+pub fn Place.sort_key(self) -> List<u8> {
+  match self {
+    :area(area) => [area.first, area.second else 0]
+    :district(district) =>
+      Place.area(district.area).sort_key() + [district.number, district.letter else 0]
+    :sector(sector) => Place.district(sector.district).sort_key() + [sector.digit]
+    :unit(postcode) => Place.sector(postcode.sector).sort_key() + [postcode.first, postcode.second]
+  }
+}
+
 fn letter_text(letter: Letter?) -> Text {
   if letter is some(byte) { "{Char(byte)}" } else { "" }
 }
