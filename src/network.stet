@@ -105,3 +105,14 @@ pub fn Network.servers(self, place: Place) -> Set<TerritoryId> {
 
   Set()
 }
+
+pub fn Network.entries_by_territory(self) -> Map<TerritoryId, Set<Entry>> {
+  var lists = Map<TerritoryId, Set<Entry>>()
+  for place, signs in @signs {
+    for territory, sign in signs {
+      lists.get_or_insert(territory, Set()).add(Entry { sign, place })
+    }
+  }
+
+  lists
+}

@@ -2,6 +2,7 @@
 import unicode
 import ./entries
 import ./network { Network, TerritoryId }
+import ./places { Place }
 
 const byte_order_mark = "\u{feff}"
 
@@ -11,11 +12,12 @@ pub type TerritoryFile {
   pub readonly territories: List<Territory>,
   pub readonly network: Network,
   by_name: Map<Text, TerritoryId>,
+  text: Text,
 }
 
 pub data BadLine { line_number: Int, reason: Text }
 
-const name_rule = "a name can't be blank, or have a colon, a # or a control character"
+pub const name_rule = "a name can't be blank, or have a colon, a # or a control character"
 
 // Whether a name reads back as itself at the start of a line, and is safe in a report's column.
 fn is_name(name: Str) -> Bool {
@@ -38,7 +40,7 @@ fn split_line(line: Str) -> Line? {
 }
 
 pub fn parse(text: Str) -> TerritoryFile {
-  var file = TerritoryFile { territories: [], network: Network(), by_name: Map() }
+  var file = TerritoryFile { territories: [], network: Network(), by_name: Map(), text }
   for index, typed in text.trim_prefix(byte_order_mark).split('\n').list() {
     if split_line(typed) is some(line) { file.add_line(line, index + 1) }
   }
@@ -60,10 +62,15 @@ fn TerritoryFile.add_line(edit self, line: Line, line_number: Int) {
     fail BadLine { line_number, reason: e.text() }
   }
 
-  territory = @territories.size
+  territory = @register(name, line_number)
   for entry in listed { @network.add(territory, entry) }
+}
+
+fn TerritoryFile.register(edit self, name: Str, line_number: Int) -> TerritoryId {
+  territory = @territories.size
   @by_name[unicode.name_key(name)] = territory
   @territories.push(Territory { name, line_number })
+  territory
 }
 
 // Names are matched without regard to case.
@@ -72,4 +79,69 @@ pub fn TerritoryFile.find(self, name: Str) -> TerritoryId? { @by_name.get(unicod
 // Lists the territories in the order of their lines.
 pub fn TerritoryFile.names(self, territories: Set<TerritoryId>) -> Text {
   territories.keys().sorted().map(territory => @territories[territory].name).join(", ")
+}
+
+// Adds a territory with no entries on a new last line. Returns none if it can't have that name.
+pub fn TerritoryFile.add_empty(edit self, name: Str) -> TerritoryId? {
+  if not is_name(name) or @find(name) is not none { return none }
+  line_end = if @text.contains("\r\n") { "\r\n" } else { "\n" }
+  if not @text.is_empty() and not @text.ends_with("\n") { @text.add(line_end) }
+  @text.add("{name}:{line_end}")
+  @register(name, @text.count("\n"))
+}
+
+// Replaces a line's entries, and keeps its name, its comment and the spaces around them.
+fn with_list(typed: Str, name: Str, list: Str) -> Text {
+  line = split_line(typed) else panic("a territory's line is never blank")
+  label: Text = if line.label is some(written) { "{written}:" } else { "" }
+  padded = line.list.trim_end()
+  padding = padded[..padded.size - padded.trim_start().size]
+  tail = typed[label.size + padded.size..]
+
+  // A line with neither a name nor entries would be blank, and its territory would vanish.
+  if list.is_empty() {
+    return if label.is_empty() { "{name}:{tail}" } else { label + tail }
+  }
+
+  if padded.is_empty() { "{label} {list}{tail}" } else { "{label}{padding}{list}{tail}" }
+}
+
+pub data Rewrite { text: Text, changed: Set<TerritoryId> }
+
+// Writes new lines for just the territories whose entries differ in `wanted`.
+fn TerritoryFile.rewritten(self, wanted: Network) -> Rewrite {
+  before = @network.without_idle_exceptions().entries_by_territory()
+  after = wanted.entries_by_territory()
+  body = @text.trim_prefix(byte_order_mark)
+  var lines: List<Text> = body.split('\n').map(line => "{line}"), changed = Set<TerritoryId>()
+  for id, territory in @territories {
+    if before.get(id) == after.get(id) { continue }
+    list = if after.get(id) is some(listed) { entries.format_entries(listed.keys()) } else { "" }
+    index = territory.line_number - 1
+    lines[index] = with_list(lines[index], territory.name, list)
+    changed.add(id)
+  }
+
+  Rewrite { text: @text[..@text.size - body.size] + lines.join("\n"), changed }
+}
+
+fn read_back(text: Str) -> Network {
+  file = parse(text) catch _ { panic("the rewritten lines can't be read") }
+  file.network
+}
+
+// Returns the file as it should read once the named places belong to `to`.
+pub fn TerritoryFile.transfer(self, named: [Place], to: TerritoryId) -> Rewrite {
+  require to < @territories.size
+
+  var wanted = copy @network
+  wanted.transfer(named, to)
+  rewrite = @rewritten(wanted)
+
+  // Writing the text isn't proved, so it's checked before anyone can save it.
+  if read_back(rewrite.text).without_idle_exceptions() != wanted {
+    panic("the rewritten lines don't say what they should")
+  }
+
+  rewrite
 }

@@ -27,3 +27,50 @@ test "a mistake is reported with its line" {
     each(": LS1", "A\tB: LS1", "A\u{1b}: LS1", "Leeds LS1", "A: B: LS1", "A: LS6-1")
   ) fails BadLine { line_number: 1, .. }
 }
+
+fn moved(text: Str, named: Str, to: Str) -> Text {
+  var file = parse(text)
+  receiver = file.find(to) else file.add_empty(to) else panic("not a name")
+  file.transfer(entries.parse_entries(named).map(entry => entry.place), receiver).text
+}
+
+test "a district splits one range and joins another" {
+  expect moved("A: LS1-6\nB: LS7-8\n", "LS4", "B") == "A: LS1-3, LS5-6\nB: LS4, LS7-8\n"
+  expect moved("A: LS1-6\nB: LS7-8\n", "LS5-6", "B") == "A: LS1-4\nB: LS5-8\n"
+  expect moved("A: LS1, LS10\nB:", "LS1", "B") == "A: LS10\nB: LS1"
+}
+
+test "a sector leaves an exception behind, until it comes back" {
+  before = "A: LS1-6, LS11 5-9\nB: LS7\nRest: LS\n"
+  after = "A: LS1-6, LS11 5-9, !LS4 2\nB: LS4 2, LS7\nRest: LS\n"
+  expect moved(before, "LS4 2", "B") == after
+  expect moved(after, "LS4 2", "B") == after
+  expect moved(after, "LS4 2", "A") == before
+}
+
+test "a district moved a sector at a time reads as if it had moved at once" {
+  var text: Text = "A: LS1-6\nB: LS7\nRest: LS\n"
+  for digit in 0..10 { text = moved(text, "LS6 {digit}", "B") }
+  expect text == "A: LS1-5\nB: LS6-7\nRest: LS\n"
+}
+
+test "a transfer settles a conflict only where it's asked to" {
+  expect moved("A: LS1-3\nB: LS2-4\n", "LS3", "B") == "A: LS1-2\nB: LS2-4\n"
+}
+
+test "comments, alignment, line endings and other territories' lines are kept" {
+  expect moved("\u{feff}A:   ls1,ls2  # a: b\r\n\r\nC : ls9,ls8, !M1\r\nB: # new\r\n", "LS2", "b")
+    == "\u{feff}A:   LS1  # a: b\r\n\r\nC : ls9,ls8, !M1\r\nB: LS2 # new\r\n"
+}
+
+test "a territory that loses everything keeps its line" {
+  expect moved("A: LS1 # x\nLS2\nLS3", "LS1-2", "line 3") == "A: # x\nline 2:\nLS1-3"
+}
+
+test "a new territory goes on a new last line" {
+  expect moved("", "LS1", "B") == "B: LS1\n"
+  expect moved("A: LS1-2\r\n# end", "LS1", "B") == "A: LS2\r\n# end\r\nB: LS1\r\n"
+
+  var file = parse("A: LS1")
+  expect file.add_empty(each("a", "", " B", "B: C", "#4", "B\nC", "B\rC", "\u{feff}B")) is none
+}
