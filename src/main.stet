@@ -3,22 +3,37 @@ import cli
 import io
 import system
 import unicode
+import ./entries
+import ./places { Place }
 import ./reports
 import ./territories { TerritoryFile }
 
 // Works out which parcel locker territory serves each British postcode.
 // TERRITORIES has a line for each, such as "Central: LS1-6, LS11 5-9, !LS4 2".
 type Command =
-  | assign(Lookup)  // print the territory that serves each address
-  | check(Lookup)   // report the conflicts and gaps in a list of postcodes
+  | assign(Lookup)      // print the territory that serves each address
+  | check(Lookup)       // report the conflicts and gaps in a list of postcodes
+  | transfer(Transfer)  // move places to a territory, and print the new file
 
 data Lookup {
   territories: cli.File,
   list: cli.FileOrDash?,  // a postcode or an address on each line (default: standard input)
 }
 
+data Transfer {
+  territories: cli.File,
+  places: Text,  // what moves, such as "LS4 2" or "LS5-6, LS11 5"
+  to: Text,      // the territory that takes it over
+  new: Bool,     // start a new territory with that name
+  write: Bool,   // save the new file over the old one, instead of printing it
+}
+
 Command is cli.Cli
 Lookup is cli.Cli { territories as "TERRITORIES", list as "LIST" }
+
+Transfer is cli.Cli {
+  territories as "TERRITORIES", places as "PLACES", to as "--to NAME"
+}
 
 table Exit | code: u8 {
   success  | 0
@@ -71,10 +86,70 @@ fn check(options: Lookup) -> Exit {
   if audit.is_clean() { :success } else { :findings }
 }
 
+fn parse_named(typed: Str) -> List<Place> {
+  listed = entries.parse_entries(typed) catch e { fail Refusal { message: e.text() } }
+  if listed.is_empty() or listed.any(entry => entry.sign is :excepted) {
+    fail Refusal { message: "name one or more places to transfer, with no exceptions" }
+  }
+
+  listed.map(entry => entry.place)
+}
+
+data Outcome { text: Text, summary: Text }
+
+fn transferred(options: Transfer, named: [Place], contents: [u8]) -> Outcome {
+  var file = parse_territories(options.territories.text(), contents)
+  name = unicode.trim(options.to)
+
+  // A new territory has to be asked for, or a mistyped name would make one.
+  to = match (file.find(name), options.new) {
+    (some(known), false) => known
+    (none, true) => file.add_empty(name) else fail Refusal { message: territories.name_rule }
+    (some(_), true) => fail Refusal { message: "\"{name}\" is already a territory" }
+    (none, false) => fail Refusal {
+      message: "no territory is called \"{name}\" (--new starts one)",
+    }
+  }
+
+  rewrite = file.transfer(named, to)
+  summary: Text = if rewrite.changed.is_empty() {
+    "no line needs to change"
+  } else {
+    "new lines for: {file.names(rewrite.changed)}"
+  }
+
+  Outcome { text: rewrite.text, summary }
+}
+
+fn transfer(options: Transfer) -> Exit {
+  named = parse_named(options.places)
+  path = options.territories.path()
+  if options.write {
+    var summary = ""
+    io.update(path, contents => {
+      outcome = transferred(options, named, contents else fail io.error(path, :missing))
+      summary = outcome.summary
+      outcome.text.into_bytes()
+    })
+
+    io.print_error(summary)
+  } else {
+    outcome = transferred(options, named, io.read(path))
+    io.with_stdout(print => print(outcome.text))
+    io.print_error("{outcome.summary} (not saved without --write)")
+  }
+
+  :success
+}
+
 fn run(command: Command) -> Exit {
+  claim never uses files except [files.read, io.update]
+  claim before io.update(_, _, _, _) { command is :transfer(options) and options.write }
+
   match command {
     :assign(options) => assign(options)
     :check(options) => check(options)
+    :transfer(options) => transfer(options)
   }
 }
 

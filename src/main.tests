@@ -1,5 +1,8 @@
 // These tests run the real main on a simulated machine.
-import server/scenarios { CommandResult, run_command, start_command, write_file }
+import server/scenarios {
+  CommandResult, check_all_or_nothing, check_concurrent, read_file, run_command, start_command,
+  write_file,
+}
 
 const leeds = "Central: LS1-6, LS11 5-9, !LS4 2\nNorth: LS6-8  # since May\n"
 
@@ -90,4 +93,69 @@ test "check passes only a list that's wholly served" with scenarios {
       expect run_command("check leeds", input: line).exit_code == 1
     }
   })
+}
+
+const after_move = "Central: LS1-6, LS11 5-9, !LS4 2-3\nNorth: LS4 3, LS6-8  # since May\n"
+
+test "transfer prints the new file, and saves it only with --write" with scenarios {
+  with_tool(() => {
+    expect run_command("transfer leeds 'ls4 3' --to north") == CommandResult {
+      stdout: after_move,
+      stderr: "new lines for: Central, North (not saved without --write)\n",
+    }
+
+    expect read_file("leeds") == leeds
+
+    saving = "transfer leeds 'LS4 3' --to North --write"
+    expect run_command(saving) == CommandResult { stderr: "new lines for: Central, North\n" }
+    expect run_command(saving) == CommandResult { stderr: "no line needs to change\n" }
+    expect read_file("leeds") == after_move
+  })
+}
+
+test "transfer --new starts a territory" with scenarios {
+  with_tool(() => {
+    expect run_command("transfer leeds LS9,LS10 --to East --new").stdout == "{leeds}East: LS9-10\n"
+  })
+}
+
+test "a refused transfer leaves the file alone" with scenarios {
+  with_tool(() => {
+    for (arguments, message) in [
+      ("leeds LS1 --to Nort", "no territory is called \"Nort\" (--new starts one)"),
+      ("leeds LS1 --to north --new", "\"north\" is already a territory"),
+      (
+        "leeds LS1 --to a:b --new",
+        "a name can't be blank, or have a colon, a # or a control character",
+      ),
+      ("leeds '' --to North", "name one or more places to transfer, with no exceptions"),
+      ("leeds 'LS1, !LS1 2' --to North", "name one or more places to transfer, with no exceptions"),
+      ("leeds LS115 --to North", "\"LS115\" isn't a place such as LS, LS11, LS11 5 or LS11 5AB"),
+      ("x LS1 --to North --new", "x: no such file or folder"),
+    ] {
+      expect run_command("transfer {arguments} --write") == refused(message)
+    }
+
+    // With its quotes forgotten, a sector mustn't be taken for its whole district.
+    expect run_command("transfer leeds LS4 3 --to North --write").exit_code == 2
+    expect read_file("leeds") == leeds
+    expect read_file("x") is none
+  })
+}
+
+table Concurrent | arguments: Str {
+  assign         | "assign leeds list"
+  give           | "transfer leeds LS1 --to North --write"
+  give_back      | "transfer leeds 'LS7 1' --to Central --write"
+}
+
+test "two commands at once act as if one ran after the other" (
+  first: Concurrent,
+  second: Concurrent,
+) with scenarios {
+  with_tool(() => check_concurrent(first.arguments, second.arguments))
+}
+
+test "whatever fails, the file is the old one or the new one" with scenarios {
+  with_tool(() => check_all_or_nothing(Concurrent.give.arguments))
 }

@@ -24,6 +24,15 @@ printf 'served\tLS11 5AB\tCentral\t2 Mill St, Leeds ls115ab\n' > expected
 expect_exit 0 "$PROGRAM" assign leeds addresses
 diff expected out
 
+printf 'LS6 1AA\nLS4 2AB\n' > postcodes
+expect_exit 1 "$PROGRAM" check leeds postcodes
+expect_text err '2 postcodes: 0 served, 1 conflict, 1 gap'
+
+expect_exit 0 "$PROGRAM" transfer leeds 'LS4 2, LS6' --to North --write
+printf 'Central: LS1-5, LS11 5-9, !LS4 2\nNorth: LS4 2, LS6-8\n' > expected
+diff expected leeds
+expect_exit 0 "$PROGRAM" check leeds postcodes
+
 expect_exit 2 "$PROGRAM" assign missing addresses
 expect_text err 'no such file or folder'
 
