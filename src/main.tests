@@ -4,6 +4,8 @@ import server/scenarios {
   write_file,
 }
 
+import ./model
+
 const leeds = "Central: LS1-6, LS11 5-9, !LS4 2\nNorth: LS6-8  # since May\n"
 
 fn with_tool(scene: fn()) {
@@ -158,4 +160,48 @@ test "two commands at once act as if one ran after the other" (
 
 test "whatever fails, the file is the old one or the new one" with scenarios {
   with_tool(() => check_all_or_nothing(Concurrent.give.arguments))
+}
+
+test "assign and check match the model" (lines: model.Lines) with scenarios {
+  file = model.file_text(lines)
+  var rows = "", problems = ""
+  for index, postcode in model.world() {
+    servers = model.servers(file, postcode)
+    rows.add(model.row(postcode, servers, postcode))
+    if servers.size != 1 {
+      problems.add(model.row(postcode, servers, "line {index + 1}: {postcode}"))
+    }
+  }
+
+  with_tool(() => {
+    write_file("file", file)
+    write_file("list", model.world().join("\n"))
+    expect run_command("assign file list").stdout == rows
+    expect run_command("check file list").stdout == problems
+  })
+}
+
+test "as the model reads the new lines, a transfer moves just what it names" (
+  lines: model.Lines,
+  moves: [(model.Item, model.Name); 4],
+) with scenarios {
+  with_tool(() => {
+    var before = model.file_text(lines)
+    for (item, to) in moves {
+      write_file("file", before)
+      moved = run_command("transfer file '{item.text}' --to {to.name}")
+      expect moved.exit_code == 0
+      for postcode in model.world() {
+        expected: List<Text> = if model.specificity(item.text, postcode) > 0 {
+          ["{to.name}"]
+        } else {
+          model.servers(before, postcode)
+        }
+
+        expect model.servers(moved.stdout, postcode) == expected
+      }
+
+      before = moved.stdout
+    }
+  })
 }

@@ -74,3 +74,15 @@ test "a new territory goes on a new last line" {
   var file = parse("A: LS1")
   expect file.add_empty(each("a", "", " B", "B: C", "#4", "B\nC", "B\rC", "\u{feff}B")) is none
 }
+
+test "a damaged file is refused, or else can be rewritten" (position: u8, byte: u8?, to_new: Bool) {
+  var bytes = copy "A: LS1-6, EC1A-C, !LS4 2 # x\r\nLS11 5-9\nB:\u{a0}LS4 1AA-AC".bytes
+  index = Int(position) % bytes.size
+  if byte is some(other) { bytes[index] = other } else { bytes.truncate(index) }
+
+  var file = parse(bytes.utf8_lossy()) catch _ { return }
+  added = file.add_empty("New") else panic("the name is free")
+  to = if to_new { added } else { 0 }
+  area = spelling.parse_place("LS") else panic("not a place")
+  expect served_by(file.transfer([area], to).text, "LS4 1AB") == file.territories[to].name
+}

@@ -1,0 +1,112 @@
+// A slow model of SPEC.md over a small world. It works on text, and shares no code with the
+// program.
+
+// Few enough that they often overlap, and chosen to start alike or to add up to a whole district.
+pub table Item | text: Str {
+  l            | "L"
+  ls           | "LS"
+  l1           | "L1"
+  l1a          | "L1A-B"
+  ls1          | "LS1"
+  ls1_2        | "LS1-2"
+  ls10_11      | "LS10-11"
+  low_sectors  | "LS1 0-4"
+  high_sectors | "LS1 5-9"
+  sector       | "LS1 1"
+  far_sector   | "LS11 1"
+  unit         | "LS1 1AA"
+  units        | "LS1 1AA-AB"
+}
+
+pub type Lines = [List<(Item, Sign)>; 3]
+
+pub table Sign | mark: Str {
+  plain        | ""
+  plain_too    | ""
+  exception    | "!"
+}
+
+pub type Name = a | b | c
+
+pub fn file_text(lines: Lines) -> Text {
+  var text = ""
+  for name in Name.all {
+    list = lines[Int(name)].map(((item, sign)) => "{sign.mark}{item.text}").join(", ")
+    text.add("{name.name}: {list}\n")
+  }
+
+  text
+}
+
+pub fn world() -> List<Text> {
+  var postcodes = List<Text>()
+  for district in ["L1", "L1A", "L1C", "LS1", "LS2", "LS3", "LS10", "LS11", "M1"] {
+    for inward in ["0AA", "1AA", "1AB", "1ZZ", "5AA", "9ZZ"] {
+      postcodes.push("{district} {inward}")
+    }
+  }
+
+  postcodes
+}
+
+fn members(item: Str) -> List<Text> {
+  (first, some(last)) = item.cut('-') else return ["{item}"]
+  if last.to_int() is some(high) {
+    number_at = (first.bytes.find_last_where(byte => not byte.is_digit()) else panic("no area")) + 1
+    low = first[number_at..].to_int() else panic("no number")
+    return List.filled_by(high - low + 1, step => "{first[..number_at]}{low + step}")
+  }
+
+  // In this world, a range of letters differs only in its last one.
+  from = first[first.size - 1]
+  List.filled_by(
+    last[last.size - 1] - from + 1,
+    step => "{first[..first.size - 1]}{Char(from + u8(step))}",
+  )
+}
+
+// From 1 for an area to 4 for the whole postcode, or 0 if the item doesn't name it.
+pub fn specificity(item: Str, postcode: Str) -> Int {
+  area = postcode[..if postcode[1].is_digit() { 1 } else { 2 }]
+  named = members(item)
+  for depth, name in [area, postcode.cut(' ').0, postcode[..postcode.size - 2], postcode] {
+    if named.any(member => member == name) { return depth + 1 }
+  }
+
+  0
+}
+
+fn strength(list: Str, postcode: Str) -> Int {
+  var claimed = 0, excepted = 0
+  for piece in list.split(',') {
+    if piece.trim().strip_prefix("!") is some(item) {
+      excepted = max(excepted, specificity(item, postcode))
+    } else {
+      claimed = max(claimed, specificity(piece.trim(), postcode))
+    }
+  }
+
+  if claimed > excepted { claimed } else { 0 }
+}
+
+pub fn servers(file: Str, postcode: Str) -> List<Text> {
+  var best = 1, names = List<Text>()
+  for line in file.lines() {
+    (name, some(list)) = line.cut(':') else panic("no name")
+    own = strength(list, postcode)
+    if own > best {
+      best = own
+      names.clear()
+    }
+
+    if own == best { names.push(name) }
+  }
+
+  names
+}
+
+pub fn row(postcode: Str, names: [Text], detail: Str) -> Text {
+  if names.is_empty() { return "gap\t{postcode}\t-\t{detail}\n" }
+  status = if names.size == 1 { "served" } else { "conflict" }
+  "{status}\t{postcode}\t{names.join(", ")}\t{detail}\n"
+}
