@@ -19,3 +19,24 @@
 5. A transfer changes nothing for any other postcode, however the lines are shortened.
 6. No address, gap or conflict is left out of a report, and an unclear postcode is never guessed.
 7. My territory file is never left half written, and no saved transfer is lost to another.
+
+## Other rules
+- A sector needs its space: `LS11` is a district, `LS1 1` is a sector, and `LS115` is refused.
+- Only a postcode's shape is checked, and only its spacing and case are repaired. So `LS11 AB` is
+  LS1 1AB, while a letter O for a zero, `LS01` and `GIR 0AA` are refused.
+- An address is one line. Its postcode has to end the line, or a part that's set off by a comma, a
+  semicolon, a tab, quotes or round brackets. A country or a full stop may follow it.
+- An address is `ambiguous` if that gives two postcodes, as `Block E N1 9GU` does (N1 or EN1). A
+  comma before the postcode settles it.
+- Blank lines in a list are skipped, and a header row is `unreadable`.
+- In a printed address, a tab becomes a space, and other control characters and bytes that aren't
+  UTF-8 become U+FFFD. A territory file has to be UTF-8.
+- The first mistake in a territory file stops any command. A stray comma is one, and so is a name
+  used twice, whatever its case. A name can't have a colon, a # or a control character.
+- A transfer can't have exceptions. It rewrites only the lines whose entries change, and keeps their
+  comments. A territory that loses everything keeps an empty line.
+- A new line has claims and then exceptions, in order, joined into ranges, and without exceptions
+  that have no wider claim. It's compact, but not always the shortest possible: the giver's line
+  shows what it lost, though the receiver's narrower entry would win anyway.
+- A transfer removes all lines' entries inside the places named. If it leaves the receiver with all
+  of a district, it's written as a transfer of that district.
