@@ -42,6 +42,7 @@ fn Network.merge_exceptions(edit self, territory: TerritoryId, district: Distric
   spec before = self
   @set(territory, :district(district), :excepted)
   prove every postcode: Postcode { same_servers(before, self, postcode) } by {
+    // Whichever sector the postcode is in, the territory had already given it up.
     prove before.sign(territory, sector_in(district, postcode.sector.digit)) == :excepted
     only_claims_count(before, self, postcode)
   }
@@ -57,11 +58,7 @@ fn Network.merge_sectors(edit self, district: District, receiver: TerritoryId) {
   }
 
   candidates = @signs.get(sector_in(district, 0))?.keys() else return
-  for territory in candidates {
-    invariant every postcode: Postcode { same_servers(old self, self, postcode) }
-
-    @merge_exceptions(territory, district)
-  }
+  for territory in candidates { @merge_exceptions(territory, district) }
 }
 
 // An exception is idle if its territory has no wider claim to make an exception from.

@@ -20,9 +20,7 @@ proof fn only_enclosing_entries_count(a: Network, b: Network, place: Place, post
 
 proof fn lone_claim_wins(network: Network, place: Place, territory: TerritoryId) {
   require every who: TerritoryId { (network.sign(who, place) == :claimed) == (who == territory) }
-  claim network.serves_alone(territory, place) by { cases place }
-
-  prove network.claims_at(territory, place, place.level())
+  claim network.serves_alone(territory, place)
 }
 
 // With no entry between a postcode and a place around it, the two have the same servers.

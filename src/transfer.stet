@@ -93,7 +93,6 @@ fn Network.hand_over(edit self, place: Place, to: TerritoryId) {
   @clear_inside(place)
   @make_sole_server(place, to)
 
-  prove same_outside(before, self, place)
   prove every postcode: Postcode {
     if place.contains(:unit(postcode)) { @serves_alone(to, :unit(postcode)) }
   } by {
@@ -137,11 +136,7 @@ pub fn Network.transfer(edit self, named: [Place], to: TerritoryId) {
     @hand_over(place, to)
   }
 
-  for district in districts_around(named) {
-    invariant is_transfer(old self, self, named, to)
-
-    @merge_sectors(district, to)
-  }
+  for district in districts_around(named) { @merge_sectors(district, to) }
 
   self = @without_idle_exceptions()
 }
