@@ -38,6 +38,10 @@ test "an address that could mean two postcodes gives both" {
   expect found_in("Mill St L S1 4AP") == "S1 4AP, LS1 4AP"
 }
 
+test "text whose district ends in I or O isn't a second postcode" {
+  expect found_in(each("LS1O 1AA, LS2 7EW", "LS2 7EW; Leeds ls1i 5ab")) == "LS2 7EW"
+}
+
 test "any postcode is found at the end of an address" (postcode: Postcode) {
   expect readings("2 Mill St, Leeds {postcode}") == [postcode]
 }

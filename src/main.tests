@@ -145,6 +145,88 @@ test "a refused transfer leaves the file alone" with scenarios {
   })
 }
 
+const south = "South: LS10-11\nOuter: LS\n"
+
+test "assign can't read an O for a zero, or an I for a one, at a district's end" with scenarios {
+  with_tool(() => {
+    write_file("south", south)
+    rows = [
+      "unreadable\t-\t-\t9 Low Rd, Leeds LS1O 1AA\n",
+      "served\tLS10 1AA\tSouth\t9 Low Rd, Leeds LS10 1AA\n",
+      "unreadable\t-\t-\tls1i5ab\n",
+      "served\tLS11 5AB\tSouth\tLS11 5AB\n",
+    ]
+    input = "9 Low Rd, Leeds LS1O 1AA\n9 Low Rd, Leeds LS10 1AA\nls1i5ab\nLS11 5AB\n"
+    expect run_command("assign south", input: input)
+      == CommandResult { exit_code: 1, stdout: rows.join("") }
+  })
+}
+
+test "check reads an I or an O in an area or the final letters, but not a district" with scenarios {
+  with_tool(() => {
+    write_file("mixed", "Mixed: M20, SO14, OX1, IP1, EC1A-Z\n")
+    rows = [
+      "unreadable\t-\t-\tline 1: M2O 2AB\n",
+      "unreadable\t-\t-\tline 7: EC1O 1AA\n",
+      "gap\tMI4 5AB\t-\tline 8: MI4 5AB\n",
+    ]
+    input = "M2O 2AB\nM20 2AB\nSO14 1AA\nOX1 1AA\nIP1 1IO\nEC1P 1AA\nEC1O 1AA\nMI4 5AB\n"
+    expect run_command("check mixed", input: input) == CommandResult {
+      exit_code: 1,
+      stdout: rows.join(""),
+      stderr: "6 postcodes: 5 served, 0 conflicts, 1 gap; 2 lines with no clear postcode\n",
+    }
+  })
+}
+
+test "a district that ends in I or O is refused in a territory's line or a transfer"
+    with scenarios {
+  with_tool(() => {
+    for (typed, fault) in [
+      ("LS2O", entries.Fault.not_a_place),
+      ("LS1O 4", :not_a_place),
+      ("ls1i 5ab", :not_a_place),
+      ("LS1 O", :not_a_place),
+      ("EC1O-Z", :not_a_place),
+      ("EC1A-I", :not_a_range),
+    ] {
+      message = "\"{typed}\" {fault.advice}"
+      write_file("south", south)
+      expect run_command("transfer south '{typed}' --to South") == refused(message)
+      expect run_command("transfer south '{typed}' --to South --write") == refused(message)
+      expect read_file("south") == south
+
+      for mark in ["", "!"] {
+        bad = "Outer: LS\nSouth: LS10-11, {mark}{typed}\n"
+        write_file("bad", bad)
+        for command in [
+          "assign bad list",
+          "check bad list",
+          "transfer bad LS2 --to South --write",
+        ] {
+          expect run_command(command) == refused("bad:2: {message}")
+        }
+
+        expect read_file("bad") == bad
+      }
+    }
+  })
+}
+
+test "a transfer's new lines step over I and O" with scenarios {
+  with_tool(() => {
+    write_file("london", "City: EC1A-Z\nWest: W1A\n")
+    split = run_command("transfer london 'EC1J, EC1N' --to West")
+    expect split.exit_code == 0
+    expect split.stdout == "City: EC1A-H, EC1K-M, EC1P-Z\nWest: EC1J, EC1N, W1A\n"
+
+    write_file("london", "City: EC1M-N, W1H\nWest: EC1P-R, W1J-K\n")
+    joined = run_command("transfer london 'EC1P, W1J' --to City")
+    expect joined.exit_code == 0
+    expect joined.stdout == "City: EC1M-P, W1H-J\nWest: EC1Q-R, W1K\n"
+  })
+}
+
 table Concurrent | arguments: Str {
   assign         | "assign leeds list"
   give           | "transfer leeds LS1 --to North --write"
