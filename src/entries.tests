@@ -60,6 +60,28 @@ test "neighbors are joined into ranges" {
   expect rewritten("LS1 4AZ, LS1 4BA") == "LS1 4AZ-BA"
 }
 
+test "every range of lettered districts steps over I and O, and can't start or end at one" {
+  alphabet = "ABCDEFGHIJKLMNOPQRSTUVWXYZ".char_list()
+  for start, first in alphabet {
+    for end in start + 1..alphabet.size {
+      last = alphabet[end]
+      members = alphabet[start..end + 1].filter(letter => letter is not 'I' | 'O')
+      for typed in ["EC1{first}-{last}", "EC1{first}-EC1{last}"] {
+        if members.has(first) and members.has(last) {
+          expect expanded(typed) == members.map(letter => "EC1{letter}").join(",")
+          expect rewritten(typed) == "EC1{first}-{last}"
+        } else {
+          expect parse_entries(typed) fails BadEntry { .. }
+        }
+      }
+    }
+  }
+}
+
+test "a range of postcodes doesn't step over I or O" {
+  expect expanded("LS1 4AH-AJ, LS1 4NZ-OA") == "LS1 4AH,LS1 4AI,LS1 4AJ,LS1 4NZ,LS1 4OA"
+}
+
 test "a range never bridges a hole, a sign or a wider place" {
   typed = each("LS1, LS3", "LS1, !LS2", "LS1 9, LS2 0", "LS1 4ZZ, LS1 5AA", "L1, LS2", "LA, LB", "")
   expect rewritten(typed) == typed

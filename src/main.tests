@@ -255,9 +255,14 @@ test "assign and check match the model" (lines: model.Lines) with scenarios {
     }
   }
 
+  for index, typed in model.mistyped {
+    rows.add(model.unreadable_row(typed))
+    problems.add(model.unreadable_row("line {model.world().size + index + 1}: {typed}"))
+  }
+
   with_tool(() => {
     write_file("file", file)
-    write_file("list", model.world().join("\n"))
+    write_file("list", (model.world() + model.mistyped).join("\n"))
     expect run_command("assign file list").stdout == rows
     expect run_command("check file list").stdout == problems
   })

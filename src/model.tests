@@ -7,6 +7,9 @@ pub table Item | text: Str {
   ls           | "LS"
   l1           | "L1"
   l1a          | "L1A-B"
+  l1h_p        | "L1H-P"
+  l1j          | "L1J"
+  l1n          | "L1N"
   ls1          | "LS1"
   ls1_2        | "LS1-2"
   ls10_11      | "LS10-11"
@@ -46,8 +49,13 @@ pub fn world() -> List<Text> {
     }
   }
 
+  for letter in "HJNP".chars { postcodes.push("L1{letter} 1AA") }
+
   postcodes
 }
+
+// These have the shape of a postcode, but no district ends in I or O.
+pub const mistyped: List<Text> = ["L1I 1AA", "L1O 1AA", "LS1I 1AA", "LS1O 1AA"]
 
 fn members(item: Str) -> List<Text> {
   (first, some(last)) = item.cut('-') else return ["{item}"]
@@ -57,12 +65,14 @@ fn members(item: Str) -> List<Text> {
     return List.filled_by(high - low + 1, step => "{first[..number_at]}{low + step}")
   }
 
-  // In this world, a range of letters differs only in its last one.
+  // In this world, a range of letters differs only in its last one, and only a range of districts
+  // reaches I or O.
   from = first[first.size - 1]
-  List.filled_by(
+  spelled = List.filled_by(
     last[last.size - 1] - from + 1,
     step => "{first[..first.size - 1]}{Char(from + u8(step))}",
   )
+  spelled.filter(member => not member.ends_with("I") and not member.ends_with("O"))
 }
 
 // From 1 for an area to 4 for the whole postcode, or 0 if the item doesn't name it.
@@ -104,6 +114,8 @@ pub fn servers(file: Str, postcode: Str) -> List<Text> {
 
   names
 }
+
+pub fn unreadable_row(detail: Str) -> Text { "unreadable\t-\t-\t{detail}\n" }
 
 pub fn row(postcode: Str, names: [Text], detail: Str) -> Text {
   if names.is_empty() { return "gap\t{postcode}\t-\t{detail}\n" }

@@ -5,10 +5,13 @@ pub type Letter = u8 where 'A' <= it <= 'Z'
 pub type Digit = u8 where it <= 9
 pub type DistrictNumber = u8 where it <= 99
 
+// No British district ends in I or O, so either is a slip, as in LS1O for LS10.
+pub type DistrictLetter = Letter where it != 'I' and it != 'O'
+
 pub data Area { first: Letter, second: Letter? }
 
 // A district with a letter, such as E1W, is beside E1 and not inside it.
-pub data District { area: Area, number: DistrictNumber, letter: Letter? }
+pub data District { area: Area, number: DistrictNumber, letter: DistrictLetter? }
   where letter is none or number <= 9
 
 pub data Sector { district: District, digit: Digit }
@@ -70,6 +73,17 @@ pub fn Place.successor(self) -> Place? {
     } else {
       :unit(Postcode { ..postcode, first: try Letter.of(postcode.first + 1), second: 'A' })
     }
+  }
+}
+
+// A range of lettered districts steps to the very next one, so it leaves none out.
+pub proof fn no_lettered_district_is_skipped(district: District, later: DistrictLetter) {
+  claim if district.letter is some(letter) and letter < later {
+    Place.district(district).successor() is some(:district(next))
+      and next.area == district.area
+      and next.number == district.number
+      and next.letter is some(next_letter)
+      and letter < next_letter <= later
   }
 }
 

@@ -32,6 +32,20 @@ test "what isn't a place is refused" {
   expect parse_postcode(text) is none
 }
 
+test "a district can end in any letter but I or O" {
+  letter = each("ABCDEFGHIJKLMNOPQRSTUVWXYZ".char_list())
+  text = "{each("W", "EC")}1{letter}{each("", " 4", " 4AB")}"
+  typed = each(text, text.lower_ascii())
+  expected: Text? = if letter is 'I' | 'O' { none } else { text }
+  expect parse_place(typed)?.text() == expected
+}
+
+test "an area and the two final letters can have any letter" {
+  letter = each("ABCDEFGHIJKLMNOPQRSTUVWXYZ".char_list())
+  text = "{letter}{letter}1 4{letter}{letter}"
+  expect parse_postcode(text)?.text() == text
+}
+
 test "a space tells a sector from a district" {
   expect place("LS11") is :district(_)
   expect place("ls 11") == place("LS11")
