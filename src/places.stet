@@ -57,13 +57,14 @@ pub proof fn only_whole_parts_match(place: Place, postcode: Postcode) {
   }
 }
 
-// Returns the place that follows this one in a range. A range stays inside one wider place, and
-// one of numbered districts leaves out those with letters.
+// Returns the place that follows this one in a range. A range stays inside one wider place. One of
+// numbered districts leaves out those with letters, and one of lettered districts skips I and O.
 pub fn Place.successor(self) -> Place? {
   match self {
     :area(_) => none
     :district(district) => if district.letter is some(letter) {
-      :district(District { ..district, letter: try Letter.of(letter + 1) })
+      next = DistrictLetter.of(letter + 1) else DistrictLetter.of(letter + 2)
+      :district(District { ..district, letter: try next })
     } else {
       :district(District { ..district, number: try DistrictNumber.of(district.number + 1) })
     }

@@ -1,5 +1,5 @@
 // Reads places as people type them, in either case and with their spacing repaired.
-import ./places { Area, Digit, District, Letter, Place, Postcode, Sector }
+import ./places { Area, Digit, District, DistrictLetter, Letter, Place, Postcode, Sector }
 
 // Puts ASCII letters in capitals, and turns each kind of space, such as a no-break one, into ' '.
 pub fn normalized(text: Str) -> Text {
@@ -29,7 +29,11 @@ fn district_of(bytes: [u8]) -> District? {
   leading = try digit_of(bytes[number_at])
   match bytes[number_at + 1..] {
     [] => District { area, number: leading, letter: none }
-    [last] if last.is_letter() => District { area, number: leading, letter: try Letter.of(last) }
+    [last] if last.is_letter() => District {
+      area,
+      number: leading,
+      letter: try DistrictLetter.of(last),
+    }
     [last] if leading != 0 => District {
       area,
       number: leading * 10 + (try digit_of(last)),
