@@ -1,14 +1,7 @@
 # Notes
 
 ## Open questions
-- **Is `LS4` more specific than `LS1-6`?** Taken as no. A range is shorthand for its members, so on
-  two lines these conflict over LS4.
-- **Does an exception bind other territories?** Taken as no. `!LS4 2` withdraws only its own line's
-  claim, so another line's `LS` picks that sector up.
-- **Does `EC1` cover `EC1A`?** Taken as no, since E1 and E1W are different districts whose text
-  starts alike. `EC1A-Z` names the lettered ones.
-- **Does a district's transfer take a sector that a third territory holds?** Taken as yes. Every
-  postcode named moves, even one that was in a gap or a conflict.
+None.
 
 ## Rules that must always hold
 1. LS1 never matches LS10, nor any other place whose text merely starts alike.
@@ -19,11 +12,17 @@
 5. A transfer changes nothing for any other postcode, however the lines are shortened.
 6. No address, gap or conflict is left out of a report, and an unclear postcode is never guessed.
 7. My territory file is never left half written, and no saved transfer is lost to another.
+8. No command accepts or writes a district that ends in I or O. A range steps over those two, and
+   still covers every other district between its ends.
+9. A range is as specific as its members, so `LS4` and `LS1-6` on two lines conflict over LS4.
+10. An exception binds only its own line. After `!LS4 2`, another line's `LS` picks that sector up.
+11. `EC1` doesn't cover `EC1A`. `EC1A-Z` names the lettered districts.
+12. A district's transfer takes a third territory's sectors inside it, and any gap or conflict too.
 
 ## Other rules
 - A sector needs its space: `LS11` is a district, `LS1 1` is a sector, and `LS115` is refused.
-- Only a postcode's shape is checked, and only its spacing and case are repaired. So `LS11 AB` is
-  LS1 1AB, while a letter O for a zero, `LS01` and `GIR 0AA` are refused.
+- Only a postcode's spacing and case are repaired. So `LS11 AB` is LS1 1AB, while `LS1 OAP`, `LS01`
+  and `GIR 0AA` are refused.
 - An address is one line. Its postcode has to end the line, or a part that's set off by a comma, a
   semicolon, a tab, quotes or round brackets. A country or a full stop may follow it.
 - An address is `ambiguous` if that gives two postcodes, as `Block E N1 9GU` does (N1 or EN1). A

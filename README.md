@@ -24,6 +24,12 @@ The most specific entry wins, and equally specific claims are a conflict. A rang
 its members. `!` makes an exception from its own line's equal or wider entries. A line with no name
 is called by its number, as in `line 3`, and `#` starts a comment.
 
+No British district ends in I or O, so `LS1O 1AA`, with a letter O, isn't a postcode, and is never
+corrected. An address with no other postcode is `unreadable`, and a territory's line or a transfer
+that names such a district is refused. A range of lettered districts steps over both letters, so
+`EC1N-P` is two districts. Beyond this, only a postcode's shape is checked, so a slip such as
+`MI4 5AB` still passes for one.
+
 ## Commands
 
 **assign** prints a row for each address in a file, or on standard input. Tabs separate the status,
@@ -58,6 +64,9 @@ Summaries go to standard error. The exit code is 1 if assign or check met anythi
 
 **Proved,** for every possible postcode, once the lines have been read into entries:
 - A place matches a postcode only by whole parts, so district LS1 never matches LS10.
+- No district that's looked up, transferred or put in a new line ends in I or O. Each step of a
+  range of lettered districts goes to the very next one. Reading and writing the range's text is
+  only tested.
 - The territories found are exactly those with the most specific claim that they haven't excepted.
   None is a gap, and several are a conflict.
 - After a transfer and its compaction, the postcodes named are served by the new territory alone.
