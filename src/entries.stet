@@ -1,6 +1,6 @@
 // The notation for a list of places, as in "LS1-6, LS11 5-9, !LS4 2".
 import unicode
-import ./places { Place }
+import ./places { Place, rises }
 import ./spelling { parse_place }
 
 pub type Sign = claimed | excepted
@@ -31,9 +31,21 @@ fn stem(place: Place) -> Text {
   }
 }
 
+spec fn is_range(members: [Place], first: Place, last: Place) -> Bool {
+  every place: Place { members.has(place) == place.is_between(first, last) }
+}
+
 fn places_between(first: Place, last: Place) -> List<Place>? {
+  claim (result is not none) == rises(first, last)
+  claim if result is some(members) { is_range(members, first, last) }
+
   var members: List<Place> = [first], place = first
   while place != last {
+    invariant rises(first, place) and is_range(members, first, place)
+    invariant rises(first, last) == rises(place, last)
+
+    proof places.step_adds_one_place(first, place)
+    proof places.step_nears_the_end(place, last)
     place = try place.successor()
     members.push(place)
   }
@@ -41,16 +53,32 @@ fn places_between(first: Place, last: Place) -> List<Place>? {
   members
 }
 
-fn places_up_to(first: Place, last: Str) -> List<Place>? {
-  places_between(first, try parse_place(last))
+fn near_end(typed: Str) -> Place? { parse_place(typed.cut('-').0) }
+
+// What the far end may mean, if it's written short and if it's in full. A lone place is both ends.
+fn far_ends(typed: Str, first: Place) -> [Place?; 2] {
+  end = typed.cut('-').1 else return [first, none]
+  [parse_place(stem(first) + end), parse_place(end)]
 }
 
 fn parse_range(typed: Str) -> List<Place> {
-  (start, rest) = typed.cut('-')
-  first = parse_place(start) else fail BadEntry { typed, fault: :not_a_place }
-  end = rest else return [first]
-  members = places_up_to(first, stem(first) + end) else places_up_to(first, end)
-  members else fail BadEntry { typed, fault: :not_a_range }
+  // A range is accepted just when its ends rise, and it has exactly the places between them.
+  claim succeeds
+    == (near_end(typed) is some(first)
+      and any end in far_ends(typed, first) { end is some(last) and rises(first, last) })
+
+  claim if succeeds {
+    near_end(typed) is some(first) and any end in far_ends(typed, first) {
+      end is some(last) and rises(first, last) and is_range(result, first, last)
+    }
+  }
+
+  first = near_end(typed) else fail BadEntry { typed, fault: :not_a_place }
+  for end in far_ends(typed, first) {
+    if end is some(last) and places_between(first, last) is some(members) { return members }
+  }
+
+  fail BadEntry { typed, fault: :not_a_range }
 }
 
 pub fn parse_entries(typed: Str) -> List<Entry> {

@@ -78,6 +78,39 @@ test "every range of lettered districts steps over I and O, and can't start or e
   }
 }
 
+// Tries the range from each of `starts` to each of `ends`, which are what follows `prefix`, in
+// order.
+fn try_ranges(prefix: Str, ends: [Text], starts: [Int]) {
+  for start in starts {
+    first = "{prefix}{ends[start]}"
+    for at, end in ends {
+      for typed in ["{first}-{end}", "{first}-{prefix}{end}"] {
+        if at < start {
+          expect parse_entries(typed) fails BadEntry { fault: :not_a_range, .. }
+          continue
+        }
+
+        listed = parse_entries(typed)
+        expect listed.size == at - start + 1
+        expect listed[0].place.text() == first
+        expect listed[at - start].place.text() == "{prefix}{end}"
+      }
+    }
+  }
+}
+
+test "each far end is read, short or in full, and is refused if it's before the near one" {
+  numbers = List.filled_by(100, number => "{number}")
+  try_ranges(each("L", "LS"), numbers, [0, 1, 9, 10, 11, 99])
+  try_ranges("L1 ", numbers[..10], [0, 1, 5, 9])
+  try_ranges("EC1A ", numbers[..10], [0, 1, 5, 9])
+}
+
+test "each pair of final letters is read as a far end" {
+  pairs = List.filled_by(676, at => "{Char('A' + u8(at / 26))}{Char('A' + u8(at % 26))}")
+  try_ranges("LS11 5", pairs, [0, 25, 675])
+}
+
 test "a range of postcodes doesn't step over I or O" {
   expect expanded("LS1 4AH-AJ, LS1 4NZ-OA") == "LS1 4AH,LS1 4AI,LS1 4AJ,LS1 4NZ,LS1 4OA"
 }

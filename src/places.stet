@@ -57,6 +57,48 @@ pub proof fn only_whole_parts_match(place: Place, postcode: Postcode) {
   }
 }
 
+// What a range from `first` to `last` has: both ends, and each place that differs from them only in
+// its last part, where that part is between theirs. A range that falls, or whose ends differ in a
+// wider part, has nothing.
+pub spec fn Place.is_between(self, first: Place, last: Place) -> Bool {
+  match (first, self, last) {
+    (:area(low), :area(area), :area(high)) => low == area and area == high
+    (:district(low), :district(district), :district(high)) => low.area == district.area
+      and district.area == high.area
+      and match (low.letter, district.letter, high.letter) {
+        (none, none, none) => low.number <= district.number <= high.number
+        (some(from), some(letter), some(to)) =>
+          low.number == district.number and district.number == high.number and from <= letter <= to
+        else => false
+      }
+    (:sector(low), :sector(sector), :sector(high)) => low.district == sector.district
+      and sector.district == high.district
+      and low.digit <= sector.digit <= high.digit
+    (:unit(low), :unit(postcode), :unit(high)) =>
+      is_in_order(low, postcode) and is_in_order(postcode, high)
+    else => false
+  }
+}
+
+// The two are in one sector, and their final letters are in a dictionary's order.
+spec fn is_in_order(low: Postcode, high: Postcode) -> Bool {
+  low.sector == high.sector
+    and (low.first < high.first or (low.first == high.first and low.second <= high.second))
+}
+
+// These can be the ends of a range.
+pub spec fn rises(first: Place, last: Place) -> Bool { first.is_between(first, last) }
+
+// A range has its far end, and none of its places is wider, narrower or in some other wider place.
+pub proof fn a_range_stays_where_it_starts(first: Place, last: Place, place: Place) {
+  claim if place.is_between(first, last) {
+    rises(first, last)
+      and last.is_between(first, last)
+      and place.level() == first.level()
+      and first.widened(max(first.level() - 1, 0)).contains(place)
+  }
+}
+
 // Returns the place that follows this one in a range. A range stays inside one wider place. One of
 // numbered districts leaves out those with letters, and one of lettered districts skips I and O.
 pub fn Place.successor(self) -> Place? {
@@ -85,6 +127,22 @@ pub proof fn no_lettered_district_is_skipped(district: District, later: District
       and next.number == district.number
       and next.letter is some(next_letter)
       and letter < next_letter <= later
+  }
+}
+
+// Moving a range's far end on by a step adds that place to it, and no other.
+pub proof fn step_adds_one_place(first: Place, last: Place) {
+  claim if rises(first, last) and last.successor() is some(next) {
+    rises(first, next) and every place: Place {
+      place.is_between(first, next) == (place.is_between(first, last) or place == next)
+    }
+  }
+}
+
+// Stepping along a range never stops short of its far end, or passes it.
+pub proof fn step_nears_the_end(place: Place, last: Place) {
+  claim if place != last {
+    rises(place, last) == (place.successor() is some(next) and rises(next, last))
   }
 }
 
