@@ -96,6 +96,7 @@ pub fn parse_entries(typed: Str) -> List<Entry> {
 }
 
 type Run { sign: Sign, first: Place, last: Place }
+  claim rises(@first, @last)
 
 fn Run.notation(self) -> Text {
   mark = if @sign is :excepted { "!" } else { "" }
@@ -103,21 +104,46 @@ fn Run.notation(self) -> Text {
   "{mark}{@first}-{@last.text().trim_prefix(stem(@first))}"
 }
 
-// Writes claims and then exceptions, each in order, with neighbors joined into ranges.
-pub fn format_entries(listed: [Entry]) -> Text {
-  var runs = List<Run>()
+spec fn Run.covers(self, entry: Entry) -> Bool {
+  entry.sign == @sign and entry.place.is_between(@first, @last)
+}
+
+// Adds the entry to the last run if it comes next there, or else starts a new one.
+fn add_to_runs(edit runs: List<Run>, entry: Entry) {
+  claim every other: Entry {
+    runs.any(run => run.covers(other))
+      == (other == entry or (old runs).any(run => run.covers(other)))
+  }
+
+  if runs.last() is some(run) and run.sign == entry.sign and run.last.successor() == entry.place {
+    proof places.step_adds_one_place(run.first, run.last)
+    runs[runs.size - 1].last = entry.place
+  } else {
+    runs.push(Run { sign: entry.sign, first: entry.place, last: entry.place })
+  }
+}
+
+fn runs_of(listed: [Entry]) -> List<Run> {
+  // The ranges leave out no entry, and take in no place that wasn't listed with that sign.
+  claim every entry: Entry { result.any(run => run.covers(entry)) == listed.has(entry) }
 
   // Places that can share a range have the same stem.
-  for entry in listed.sorted_by(
-    entry => (entry.sign is :excepted, stem(entry.place), entry.place.sort_key())
-  ) {
-    if runs.last() is some(run) and run.sign == entry.sign and run.last.successor() == entry.place {
-      runs[runs.size - 1].last = entry.place
-    } else {
-      runs.push(Run { sign: entry.sign, first: entry.place, last: entry.place })
+  ordered =
+    listed.sorted_by(entry => (entry.sign is :excepted, stem(entry.place), entry.place.sort_key()))
+  var runs = List<Run>()
+  for done, entry in ordered {
+    invariant every other: Entry {
+      runs.any(run => run.covers(other)) == ordered[..done].has(other)
     }
+
+    add_to_runs(edit runs, entry)
   }
 
   runs.sort_by(run => (run.sign is :excepted, run.first.sort_key()))
-  runs.map(run => run.notation()).join(", ")
+  runs
+}
+
+// Writes claims and then exceptions, each in order, with neighbors joined into ranges.
+pub fn format_entries(listed: [Entry]) -> Text {
+  runs_of(listed).map(run => run.notation()).join(", ")
 }

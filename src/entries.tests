@@ -120,6 +120,19 @@ test "a range never bridges a hole, a sign or a wider place" {
   expect rewritten(typed) == typed
 }
 
+test "every mix of claims, exceptions and holes among neighbors reads back" {
+  neighbors =
+    parse_entries(each("LS8-11", "LS98-99, LT0-1", "E1, E1H-J, E2", "L1 8-9, L2 0-1", "L1 1AY-BB"))
+  var listed = Set<Entry>()
+  for neighbor in neighbors {
+    if each(true, false) {
+      listed.add(Entry { sign: each(Sign.all), place: neighbor.place })
+    }
+  }
+
+  expect Set.of(parse_entries(format_entries(listed.keys().reversed()))) == listed
+}
+
 test "entries read back as they're written" (starts: List<(Entry, u8)>) {
   var listed = Set<Entry>()
   for (start, length) in starts {
