@@ -12,7 +12,7 @@ const countries: List<Text> = [
 
 fn without_country(part: Str) -> Str {
   for country in countries {
-    if part.strip_suffix(country) is some(rest) and rest.ends_with(" ") { return rest }
+    if part.strip_suffix(country) is some(rest) and rest.ends_with(" ") { return rest.trim_end() }
   }
 
   part
@@ -20,6 +20,7 @@ fn without_country(part: Str) -> Str {
 
 // Each postcode that the last few words of `part` can be joined into.
 fn endings(part: Str) -> List<Postcode> {
+  if without_country(part).size < part.size { return [] }  // A second one, as in "LS11 GB England".
   if spelling.parse_postcode(part) is some(whole) { return [whole] }
   words = part.words().list()
   var found = List<Postcode>(), joined = ""
@@ -39,7 +40,7 @@ pub fn readings(address: Str) -> List<Postcode> {
     part = spelling.normalized(typed)
 
     // The country goes first, or "LS11 UK" would be read as LS1 1UK.
-    found.extend(endings(without_country(part.trim().trim_suffix("."))))
+    found.extend(endings(without_country(part.trim().trim_suffix(".").trim_end())))
   }
 
   found.keys()

@@ -33,6 +33,28 @@ test "no postcode is made out of scraps" {
   expect found_in(address) == ""
 }
 
+test "a country is never taken for a postcode's final letters" {
+  address = each("Leeds LS11 UK .", "LS11 GB\u{a0}.", "Leeds LS11 GB United Kingdom", "LS11 UK GB")
+  expect found_in(address) == ""
+}
+
+test "a postcode is found before each country, with or without a full stop" {
+  country = each(
+    "",
+    " UK",
+    " U.K",
+    " GB",
+    " United Kingdom",
+    " Great Britain",
+    " England",
+    " Scotland",
+    " Wales",
+    " Northern Ireland",
+  )
+  postcode = each("LS11 5AB", "LS1 1GB")
+  expect found_in("Leeds {postcode}{country}{each("", ".", " .")}") == postcode
+}
+
 test "an address that could mean two postcodes gives both" {
   expect found_in("LS1 4AP, LS2 7EW") == "LS1 4AP, LS2 7EW"
   expect found_in("Mill St L S1 4AP") == "S1 4AP, LS1 4AP"
