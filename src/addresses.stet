@@ -2,7 +2,8 @@
 import ./places { Postcode }
 import ./spelling
 
-const separators = ascii_set(",;\t\"()")
+// Without the carriage return, a list whose lines end in just that would pass for its last address.
+const separators = ascii_set(",;\t\r\"()")
 const longest_postcode = 7  // Without its space, as in EC1A1BB.
 
 const countries: List<Text> = [

@@ -97,6 +97,20 @@ test "check passes only a list that's wholly served" with scenarios {
   })
 }
 
+test "a carriage return with no line feed hides neither a gap nor a territory" with scenarios {
+  with_tool(() => {
+    expect run_command("check leeds", input: "LS9 1AA\rLS1 1AA") == CommandResult {
+      exit_code: 1,
+      stdout: "ambiguous\tLS9 1AA, LS1 1AA\t-\tline 1: LS9 1AA\u{fffd}LS1 1AA\n",
+      stderr: "0 postcodes: 0 served, 0 conflicts, 0 gaps; 1 line with no clear postcode\n",
+    }
+
+    write_file("old", "Outer: LS # the rest\rCentral: LS1\r")
+    expect run_command("assign old list")
+      == refused("old:1: a line has to end in a line feed, and not just a carriage return")
+  })
+}
+
 const after_move = "Central: LS1-6, LS11 5-9, !LS4 2-3\nNorth: LS4 3, LS6-8  # since May\n"
 
 test "transfer prints the new file, and saves it only with --write" with scenarios {

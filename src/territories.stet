@@ -39,9 +39,20 @@ fn split_line(line: Str) -> Line? {
   Line { label, list }
 }
 
+const line_end_rule = "a line has to end in a line feed, and not just a carriage return"
+
+// Whether a comment runs on past a carriage return, into what an editor shows as the next line.
+fn hides_a_line(line: Str) -> Bool {
+  line.cut('#').1 is some(comment) and comment.trim_end().has('\r')
+}
+
 pub fn parse(text: Str) -> TerritoryFile {
   var file = TerritoryFile { territories: [], network: Network(), by_name: Map(), text }
   for index, typed in text.trim_prefix(byte_order_mark).split('\n').list() {
+    if hides_a_line(typed) {
+      fail BadLine { line_number: index + 1, reason: line_end_rule }
+    }
+
     if split_line(typed) is some(line) { file.add_line(line, index + 1) }
   }
 
