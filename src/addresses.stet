@@ -33,16 +33,26 @@ fn endings(part: Str) -> List<Postcode> {
   found
 }
 
+fn part_readings(typed: Str) -> List<Postcode> {
+  part = spelling.normalized(typed)
+
+  // The country goes first, or "LS11 UK" would be read as LS1 1UK.
+  endings(without_country(part.trim().trim_suffix(".").trim_end()))
+}
+
 // Returns every postcode that the address could be taken to have, so that none is a guess.
 // A postcode has to end a part of the address, or "Unit B2 1st Floor" would be in Birmingham.
 pub fn readings(address: Str) -> List<Postcode> {
-  var found = Set<Postcode>()
-  for typed in address.split_in(separators) {
-    part = spelling.normalized(typed)
-
-    // The country goes first, or "LS11 UK" would be read as LS1 1UK.
-    found.extend(endings(without_country(part.trim().trim_suffix(".").trim_end())))
+  // No part of the address is passed over, and a postcode that it repeats is one reading.
+  claim every postcode: Postcode {
+    result.has(postcode)
+      == any part in address.split_in(separators) { part_readings(part).has(postcode) }
   }
+
+  claim every postcode in result { result.count_of(postcode) == 1 }
+
+  var found = Set<Postcode>()
+  for part in address.split_in(separators) { found.extend(part_readings(part)) }
 
   found.keys()
 }

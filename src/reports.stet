@@ -8,7 +8,29 @@ import ./territories { TerritoryFile }
 pub type Status = served | conflict | gap | unreadable | ambiguous
 
 // The first three columns of a row.
-pub data Finding { status: Status, postcodes: List<Postcode>, servers: Set<TerritoryId> }
+pub type Finding {
+  pub readonly status: Status,
+  pub readonly postcodes: List<Postcode>,
+  pub readonly servers: Set<TerritoryId>,
+}
+  // Only an address with exactly one reading is ever called served, a conflict or a gap.
+  claim (@status is :unreadable) == (@postcodes.size == 0)
+  claim (@status is :ambiguous) == (@postcodes.size > 1)
+
+pub spec fn has_one_server(file: TerritoryFile, postcode: Postcode) -> Bool {
+  any territory: TerritoryId { file.network.serves_alone(territory, :unit(postcode)) }
+}
+
+proof fn size_is_one(servers: Set<TerritoryId>) {
+  claim (servers.size == 1) == any only in servers {
+    every who: TerritoryId { servers.has(who) == (who == only) }
+  }
+
+  if servers.size > 0 { prove servers.has(servers.keys()[0]) }
+  if servers.size > 1 {
+    prove servers.has(servers.keys()[1]) and servers.keys()[0] != servers.keys()[1]
+  }
+}
 
 pub fn look_up(file: TerritoryFile, postcode: Postcode) -> Finding {
   claim result.postcodes == [postcode]
@@ -19,8 +41,10 @@ pub fn look_up(file: TerritoryFile, postcode: Postcode) -> Finding {
   claim (result.status is :gap) == (result.servers.size == 0)
   claim (result.status is :served) == (result.servers.size == 1)
   claim (result.status is :conflict) == (result.servers.size > 1)
+  claim (result.status is :served) == has_one_server(file, postcode)
 
   servers = file.network.servers(:unit(postcode))
+  proof size_is_one(servers)
   status: Status = match servers.size {
     0 => :gap
     1 => :served
@@ -31,6 +55,19 @@ pub fn look_up(file: TerritoryFile, postcode: Postcode) -> Finding {
 }
 
 pub fn assign(file: TerritoryFile, address: Str) -> Finding {
+  // No reading is dropped in favor of another.
+  claim result.postcodes == addresses.readings(address)
+  claim every territory: TerritoryId {
+    result.servers.has(territory)
+      == (result.postcodes is [postcode] and file.network.serves(territory, :unit(postcode)))
+  }
+
+  // A parcel is sent on just when there's one territory that it could go to.
+  claim (result.status is :served)
+    == (result.postcodes is [postcode] and has_one_server(file, postcode))
+  claim (result.status is :gap) == (result.postcodes.size == 1 and result.servers.size == 0)
+  claim (result.status is :conflict) == (result.servers.size > 1)
+
   postcodes = addresses.readings(address)
   match postcodes {
     [] => Finding { status: :unreadable, postcodes, servers: Set() }
