@@ -282,6 +282,25 @@ test "assign and check match the model" (lines: model.Lines) with scenarios {
   })
 }
 
+test "rows, counts and exit codes match the model, with repeats and unclear lines in any order" (
+  lines: model.Lines,
+  list: List<model.Listed>,
+) with scenarios {
+  file = model.file_text(lines)
+  report = model.report(file, list)
+  with_tool(() => {
+    write_file("file", file)
+    write_file("list", list.map(line => line.text).join("\n"))
+    expect run_command("assign file list")
+      == CommandResult { exit_code: report.exit_code, stdout: report.rows }
+    expect run_command("check file list") == CommandResult {
+      exit_code: report.exit_code,
+      stdout: report.problems,
+      stderr: report.summary,
+    }
+  })
+}
+
 test "as the model reads the new lines, a transfer moves just what it names" (
   lines: model.Lines,
   moves: [(model.Item, model.Name); 4],

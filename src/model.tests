@@ -115,6 +115,63 @@ pub fn servers(file: Str, postcode: Str) -> List<Text> {
   names
 }
 
+// A line of a list, and the postcodes that it could mean. Some spell the same postcode two ways.
+pub table Listed | text: Str           | postcodes: Str {
+  blank          | " "                 | ""
+  header         | "postcode"          | ""
+  mistyped_zero  | "LS1O 1AA"          | ""
+  either         | "LS1 1AA; LS2 5AA"  | "LS1 1AA, LS2 5AA"
+  ls1            | "LS1 1AA"           | "LS1 1AA"
+  ls1_again      | "2 Mill St, ls11aa" | "LS1 1AA"
+  ls11           | "LS11 1AA"          | "LS11 1AA"
+  ls11_again     | "ls1 11aa"          | "LS11 1AA"
+  ls2            | "LS2 5AA"           | "LS2 5AA"
+  l1j            | "L1J 1AA"           | "L1J 1AA"
+}
+
+fn counted(number: Int, noun: Str) -> Text {
+  if number == 1 { "1 {noun}" } else { "{number} {noun}s" }
+}
+
+// What assign prints, what check prints, and the exit code of both.
+pub data Report { rows: Text, problems: Text, summary: Text, exit_code: u8 }
+
+pub fn report(file: Str, list: [Listed]) -> Report {
+  var rows = "", problems = "", server_counts = List<Int>(), unclear = 0
+  for index, line in list {
+    if line is :blank { continue }
+    detail = "line {index + 1}: {line.text}"
+    if line.postcodes.is_empty() or line is :either {
+      start: Text = if line is :either { "ambiguous\t{line.postcodes}" } else { "unreadable\t-" }
+      rows.add("{start}\t-\t{line.text}\n")
+      problems.add("{start}\t-\t{detail}\n")
+      unclear += 1
+      continue
+    }
+
+    names = servers(file, line.postcodes)
+    rows.add(row(line.postcodes, names, line.text))
+    if list[..index].any(earlier => earlier.postcodes == line.postcodes) { continue }
+    server_counts.push(names.size)
+    if names.size != 1 { problems.add(row(line.postcodes, names, detail)) }
+  }
+
+  served = server_counts.count(count => count == 1)
+  conflicts = counted(server_counts.count(count => count > 1), "conflict")
+  gaps = counted(server_counts.count(count => count == 0), "gap")
+  var summary = "{counted(server_counts.size, "postcode")}: {served} served, {conflicts}, {gaps}"
+  if unclear > 0 {
+    summary.add("; {counted(unclear, "line")} with no clear postcode")
+  }
+
+  Report {
+    rows,
+    exit_code: if problems.is_empty() { 0 } else { 1 },
+    problems,
+    summary: summary + "\n",
+  }
+}
+
 pub fn unreadable_row(detail: Str) -> Text { "unreadable\t-\t-\t{detail}\n" }
 
 pub fn row(postcode: Str, names: [Text], detail: Str) -> Text {

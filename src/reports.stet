@@ -87,21 +87,61 @@ pub fn Finding.row(self, file: TerritoryFile, detail: Str) -> Text {
   "{@status.name}\t{cell(postcodes)}\t{cell(names)}\t{shown}\n"
 }
 
-// What's wrong with a list of postcodes so far. A postcode that's listed twice counts once.
-pub type Audit { seen: Set<Postcode>, counts: Map<Status, Int> }
+// However it's written, a postcode always has the same status.
+pub proof fn a_repeat_says_nothing_new(file: TerritoryFile, address: Str, other: Str) {
+  claim if assign(file, address).postcodes == assign(file, other).postcodes {
+    assign(file, address).status == assign(file, other).status
+  }
+}
 
-pub fn Audit.new() -> Audit { Audit { seen: Set(), counts: Map() } }
+// What's wrong with a list of postcodes so far. A postcode that's listed twice counts once.
+pub type Audit { pub readonly seen: Set<(Postcode, Status)>, counts: Map<Status, Int> }
+  claim every _, count in @counts { count > 0 }
+  // Each count is of the different postcodes with that status, and together they're all of them.
+  claim every status: Status {
+    status is :unreadable | :ambiguous
+      or count_in(@counts, status) == @seen.keys().count(pair => pair.1 == status)
+  }
+  claim @seen.size
+    == count_in(@counts, :served) + count_in(@counts, :conflict) + count_in(@counts, :gap)
+
+spec fn count_in(counts: Map<Status, Int>, status: Status) -> Int { counts.get(status) else 0 }
+
+pub fn Audit.new() -> Audit {
+  claim result.seen.is_empty() and every status: Status { result.count(status) == 0 }
+
+  Audit { seen: Set(), counts: Map() }
+}
 
 // Returns whether the finding is a new problem, which needs a row.
 pub fn Audit.record(edit self, finding: Finding) -> Bool {
-  if finding.postcodes is [postcode] and not @seen.add(postcode) { return false }
-  @counts.increment(finding.status)
+  spec is_repeat = finding.postcodes is [postcode] and (old @seen).has((postcode, finding.status))
+  claim result == (finding.status is not :served and not is_repeat)
+  claim every status: Status {
+    @count(status)
+      == (old self).count(status) + if status == finding.status and not is_repeat { 1 } else { 0 }
+  }
+
+  claim every pair: (Postcode, Status) {
+    @seen.has(pair)
+      == ((old @seen).has(pair) or (finding.postcodes == [pair.0] and finding.status == pair.1))
+  }
+
+  // No problem goes unnoticed, and nothing that comes later makes up for it.
+  claim @is_clean() == ((old self).is_clean() and finding.status is :served)
+
+  if finding.postcodes is [postcode] and not @seen.add((postcode, finding.status)) { return false }
+  @counts.get_or_insert(finding.status, 0) += 1
   finding.status is not :served
 }
 
-pub fn Audit.is_clean(self) -> Bool { @counts.all((status, _) => status is :served) }
+pub fn Audit.is_clean(self) -> Bool {
+  claim result == every status: Status { status is :served or @count(status) == 0 }
 
-fn Audit.count(self, status: Status) -> Int { @counts.get(status) else 0 }
+  @counts.all((status, _) => status is :served)
+}
+
+pub fn Audit.count(self, status: Status) -> Int { @counts.get(status) else 0 }
 
 pub fn Audit.summary(self) -> Text {
   postcodes = @seen.size.with_noun("postcode", "postcodes")
