@@ -62,7 +62,23 @@ fn each_listed<E>(path: Path?, handle: fn(Int, Str) fails E | io.Error) {
   })
 }
 
+spec fn all_were_served() -> Bool {
+  every reports.assign(_, _) returned finding { finding.status is :served }
+}
+
 fn assign(options: Lookup) -> Exit {
+  claim if succeeds {
+    result == if all_were_served() { Exit.success } else { Exit.findings }
+  }
+
+  // A row is made for each address that's looked up, from its own finding.
+  claim if succeeds { reports.Finding.row.calls.size == reports.assign.calls.size }
+  claim before reports.Finding.row(shown, _, detail) {
+    last reports.assign(_, address) returned finding
+      and identical(shown, finding)
+      and detail == address
+  }
+
   file = parse_territories(options.territories.text(), io.read(options.territories.path()))
   var exit = Exit.success
   io.with_stdout(print => each_listed(options.list?.path(), (_, address) => {
@@ -75,6 +91,20 @@ fn assign(options: Lookup) -> Exit {
 }
 
 fn check(options: Lookup) -> Exit {
+  claim if succeeds {
+    result == if all_were_served() { Exit.success } else { Exit.findings }
+  }
+
+  // Each finding is recorded as it is, and a row is made for each new problem.
+  claim if succeeds { reports.Audit.record.calls.size == reports.assign.calls.size }
+  claim before reports.Audit.record(_, recorded) {
+    last reports.assign(_, _) returned finding and identical(recorded, finding)
+  }
+
+  claim after reports.Audit.record(_, finding) returned true {
+    reports.Finding.row(finding, _, _) called
+  }
+
   file = parse_territories(options.territories.text(), io.read(options.territories.path()))
   var audit = reports.Audit()
   io.with_stdout(print => each_listed(options.list?.path(), (line_number, listed) => {
@@ -154,6 +184,14 @@ fn run(command: Command) -> Exit {
 }
 
 fn main() -> u8 {
+  claim if result == 0 { all_were_served() }
+  claim if result == 1 { not all_were_served() }
+  claim if run returned _ {
+    result == if all_were_served() { 0 } else { 1 }
+  }
+
+  claim if run failed _ { result == 2 }
+
   command = cli.read<Command>("lockers") catch e { return cli.report(e) }
   exit = run(command) catch e {
     message = match e {
