@@ -55,3 +55,17 @@ proof fn idle_exceptions_do_nothing(a: Network, b: Network, postcode: Postcode) 
 
   only_claims_count(a, b, postcode)
 }
+
+// The order in which entries were added never decides who serves a postcode.
+pub proof fn equal_networks_agree(a: Network, b: Network) {
+  claim if a == b {
+    every postcode: Postcode { same_servers(a, b, postcode) }
+  }
+
+  if a == b {
+    prove every who: TerritoryId, at: Place { a.sign(who, at) == b.sign(who, at) }
+    prove every postcode: Postcode { same_servers(a, b, postcode) } by {
+      only_claims_count(a, b, postcode)
+    }
+  }
+}

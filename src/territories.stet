@@ -1,8 +1,8 @@
 // A territory file: a line such as "Central: LS1-6, !LS4 2  # a comment" for each territory.
 import unicode
 import ./entries
-import ./network { Network, TerritoryId }
-import ./places { Place }
+import ./network { Network, TerritoryId, is_transfer }
+import ./places { Place, Postcode }
 
 const byte_order_mark = "\u{feff}"
 
@@ -136,21 +136,33 @@ fn TerritoryFile.rewritten(self, wanted: Network) -> Rewrite {
   Rewrite { text: @text[..@text.size - body.size] + lines.join("\n"), changed }
 }
 
-fn read_back(text: Str) -> Network {
-  file = parse(text) catch _ { panic("the rewritten lines can't be read") }
-  file.network
+// Whether the text has this file's territories, on the same lines, with the entries in `wanted`.
+fn TerritoryFile.reads_back(self, text: Str, wanted: Network) -> Bool {
+  claim if result {
+    parse(text) returns file
+      and file.territories == @territories
+      and every postcode: Postcode { network.same_servers(file.network, wanted, postcode) }
+  }
+
+  file = parse(text) catch _ { return false }
+  compacted = file.network.without_idle_exceptions()
+  proof network.equal_networks_agree(compacted, wanted)
+  file.territories == @territories and compacted == wanted
 }
 
 // Returns the file as it should read once the named places belong to `to`.
 pub fn TerritoryFile.transfer(self, named: [Place], to: TerritoryId) -> Rewrite {
   require to < @territories.size
+  claim parse(result.text) returns file
+    and file.territories == @territories
+    and is_transfer(@network, file.network, named, to)
 
   var wanted = copy @network
   wanted.transfer(named, to)
   rewrite = @rewritten(wanted)
 
   // Writing the text isn't proved, so it's checked before anyone can save it.
-  if read_back(rewrite.text).without_idle_exceptions() != wanted {
+  if not @reads_back(rewrite.text, wanted) {
     panic("the rewritten lines don't say what they should")
   }
 

@@ -86,3 +86,19 @@ test "a damaged file is refused, or else can be rewritten" (position: u8, byte: 
   area = spelling.parse_place("LS") else panic("not a place")
   expect served_by(file.transfer([area], to).text, "LS4 1AB") == file.territories[to].name
 }
+
+test "the check on a transfer's text notices a wrong entry, name or line" {
+  file = parse("A: LS1-2, !LS1 1\nB: LS3\nC:\n")
+  expect file.reads_back("A: LS2, !LS1 1, LS1, !M1 # x\nB: ls3\nC:", file.network)
+
+  wrong = each(
+    "A: LS1-2\nB: LS3\nC:\n",
+    "A: LS1-2, !LS1 1\nB: LS3-4\nC:\n",
+    "A: LS1-2, !LS1 1\nB:\nC: LS3\n",
+    "B: LS1-2, !LS1 1\nA: LS3\nC:\n",
+    "A: LS1-2, !LS1 1\nLS3\nC:\n",
+    "A: LS1-2, !LS1 1\nB: LS3\n",
+    "A: LS1-2, !LS1 1\nB: LS3,\nC:\n",
+  )
+  expect not file.reads_back(wrong, file.network)
+}
