@@ -1,6 +1,6 @@
 // A territory file: a line such as "Central: LS1-6, !LS4 2  # a comment" for each territory.
 import unicode
-import ./entries
+import ./entries { Entry, Sign }
 import ./network { Network, TerritoryId, is_transfer }
 import ./places { Place, Postcode }
 
@@ -14,6 +14,15 @@ pub type TerritoryFile {
   by_name: Map<Text, TerritoryId>,
   text: Text,
 }
+  // A name leads to the territory that has it, so no two territories share one.
+  claim every key, id in @by_name {
+    id < @territories.size and unicode.name_key(@territories[id].name) == key
+  }
+  claim every id, territory in @territories { @by_name.get(unicode.name_key(territory.name)) == id }
+  // Every entry is some line's, so a new territory starts with none.
+  claim every id: TerritoryId, place: Place {
+    id < @territories.size or @network.sign(id, place) is none
+  }
 
 pub data BadLine { line_number: Int, reason: Text }
 
@@ -59,7 +68,27 @@ pub fn parse(text: Str) -> TerritoryFile {
   file
 }
 
+// What a line's entries say of exactly this place, in whatever order they come.
+spec fn sign_in(listed: [Entry], place: Place) -> Sign? {
+  if listed.has(Entry { sign: :excepted, place }) { return :excepted }
+  if listed.has(Entry { sign: :claimed, place }) { :claimed } else { none }
+}
+
 fn TerritoryFile.add_line(edit self, line: Line, line_number: Int) {
+  // The line makes a new territory, with just its own entries, and leaves the others alone.
+  claim if succeeds {
+    @territories.size == old @territories.size + 1
+      and entries.parse_entries(line.list) returns listed
+      and every id: TerritoryId, place: Place {
+        @network.sign(id, place)
+          == if id == old @territories.size {
+            sign_in(listed, place)
+          } else {
+            (old @network).sign(id, place)
+          }
+      }
+  }
+
   name: Text = if line.label is some(label) { unicode.trim(label) } else { "line {line_number}" }
   if not is_name(name) { fail BadLine { line_number, reason: name_rule } }
   if @find(name) is some(earlier) {
@@ -74,10 +103,23 @@ fn TerritoryFile.add_line(edit self, line: Line, line_number: Int) {
   }
 
   territory = @register(name, line_number)
-  for entry in listed { @network.add(territory, entry) }
+  for done, entry in listed {
+    invariant every id: TerritoryId, place: Place {
+      @network.sign(id, place)
+        == if id == territory {
+          sign_in(listed[..done], place)
+        } else {
+          (old @network).sign(id, place)
+        }
+    }
+
+    @network.add(territory, entry)
+  }
 }
 
 fn TerritoryFile.register(edit self, name: Str, line_number: Int) -> TerritoryId {
+  proved require @find(name) is none
+
   territory = @territories.size
   @by_name[unicode.name_key(name)] = territory
   @territories.push(Territory { name, line_number })
@@ -94,6 +136,9 @@ pub fn TerritoryFile.names(self, territories: Set<TerritoryId>) -> Text {
 
 // Adds a territory with no entries on a new last line. Returns none if it can't have that name.
 pub fn TerritoryFile.add_empty(edit self, name: Str) -> TerritoryId? {
+  claim identical(@network, old @network) and (old @territories).is_prefix_of(@territories)
+  claim if result is some(added) { added == old @territories.size and @find(name) == added }
+
   if not is_name(name) or @find(name) is not none { return none }
   line_end = if @text.contains("\r\n") { "\r\n" } else { "\n" }
   if not @text.is_empty() and not @text.ends_with("\n") { @text.add(line_end) }
