@@ -4,6 +4,7 @@ import io
 import system
 import unicode
 import ./entries
+import ./network
 import ./places { Place }
 import ./reports
 import ./territories { TerritoryFile }
@@ -117,6 +118,12 @@ fn check(options: Lookup) -> Exit {
 }
 
 fn parse_named(typed: Str) -> List<Place> {
+  // All that was typed moves, and an exception is never taken for a place to move.
+  claim if succeeds {
+    entries.parse_entries(typed) returns listed
+      and listed == result.map(place => entries.Entry { sign: :claimed, place })
+  }
+
   listed = entries.parse_entries(typed) catch e { fail Refusal { message: e.text() } }
   if listed.is_empty() or listed.any(entry => entry.sign is :excepted) {
     fail Refusal { message: "name one or more places to transfer, with no exceptions" }
@@ -128,6 +135,17 @@ fn parse_named(typed: Str) -> List<Place> {
 data Outcome { text: Text, summary: Text }
 
 fn transferred(options: Transfer, named: [Place], contents: [u8]) -> Outcome {
+  // From the old text to the new, the places go to the territory that --to names, and no others
+  // move.
+  claim if succeeds {
+    contents.utf8() is some(text)
+      and territories.parse(text) returns was
+      and territories.parse(result.text) returns now
+      and was.territories.is_prefix_of(now.territories)
+      and now.find(unicode.trim(options.to)) is some(receiver)
+      and network.is_transfer(was.network, now.network, named, receiver)
+  }
+
   var file = parse_territories(options.territories.text(), contents)
   name = unicode.trim(options.to)
 
