@@ -13,9 +13,37 @@ pub fn normalized(text: Str) -> Text {
 
 fn without_spaces(bytes: [u8]) -> List<u8> { bytes.filter(byte => byte != ' ') }
 
+// How each place is spelled, in capitals and without spaces.
+spec fn area_spelling(area: Area) -> [u8] {
+  if area.second is some(second) { [area.first, second] } else { [area.first] }
+}
+
+spec fn numeral(number: Int) -> u8 { u8('0' + number.floor_mod(10)) }
+
+spec fn district_spelling(district: District) -> [u8] {
+  area_spelling(district.area)
+    + if district.letter is some(letter) {
+      [numeral(district.number), letter]
+    } else if district.number >= 10 {
+      [numeral(district.number / 10), numeral(district.number)]
+    } else {
+      [numeral(district.number)]
+    }
+}
+
+spec fn sector_spelling(sector: Sector) -> [u8] {
+  district_spelling(sector.district) + [numeral(sector.digit)]
+}
+
+spec fn postcode_spelling(postcode: Postcode) -> [u8] {
+  sector_spelling(postcode.sector) + [postcode.first, postcode.second]
+}
+
 fn digit_of(byte: u8) -> Digit? { Digit.of(try byte.to_digit(10)) }
 
 fn area_of(bytes: [u8]) -> Area? {
+  claim every area: Area { (result == area) == (bytes == area_spelling(area)) }
+
   match bytes {
     [first] => Area { first: try Letter.of(first), second: none }
     [first, second] => Area { first: try Letter.of(first), second: try Letter.of(second) }
@@ -24,6 +52,10 @@ fn area_of(bytes: [u8]) -> Area? {
 }
 
 fn district_of(bytes: [u8]) -> District? {
+  claim every district: District {
+    (result == district) == (bytes == district_spelling(district))
+  }
+
   number_at = try bytes.find_where(byte => byte.is_digit())
   area = try area_of(bytes[..number_at])
   leading = try digit_of(bytes[number_at])
@@ -44,11 +76,17 @@ fn district_of(bytes: [u8]) -> District? {
 }
 
 fn sector_of(bytes: [u8]) -> Sector? {
+  claim every sector: Sector { (result == sector) == (bytes == sector_spelling(sector)) }
+
   digit = try digit_of(try bytes.last())
   Sector { district: try district_of(bytes[..bytes.size - 1]), digit }
 }
 
 fn postcode_of(bytes: [u8]) -> Postcode? {
+  claim every postcode: Postcode {
+    (result == postcode) == (bytes == postcode_spelling(postcode))
+  }
+
   [first, second] = bytes.last_items(2) else return none
   Postcode {
     sector: try sector_of(bytes[..bytes.size - 2]),
@@ -58,7 +96,15 @@ fn postcode_of(bytes: [u8]) -> Postcode? {
 }
 
 // A whole postcode ends in a digit and two letters, so it has one reading wherever its spaces are.
-pub fn parse_postcode(text: Str) -> Postcode? { postcode_of(without_spaces(normalized(text))) }
+pub fn parse_postcode(text: Str) -> Postcode? {
+  // No character is corrected, added or dropped, so LS1 is never read for LS10, or LS10 for LS1O.
+  claim every postcode: Postcode {
+    (result == postcode)
+      == (normalized(text).bytes.filter(byte => byte != ' ') == postcode_spelling(postcode))
+  }
+
+  postcode_of(without_spaces(normalized(text)))
+}
 
 // A sector needs the space before its digit, since that's all that tells LS1 1 from LS11.
 pub fn parse_place(text: Str) -> Place? {
