@@ -1,10 +1,19 @@
 // Reads places as people type them, in either case and with their spacing repaired.
 import ./places { Area, Digit, District, DistrictLetter, Letter, Place, Postcode, Sector }
 
+// The text has only capitals, digits and ordinary spaces.
+pub spec fn is_plain(text: [u8]) -> Bool {
+  every byte in text { byte is 'A'..='Z' | '0'..='9' | ' ' }
+}
+
 // Puts ASCII letters in capitals, and turns each kind of space, such as a no-break one, into ' '.
 pub fn normalized(text: Str) -> Text {
+  claim if is_plain(text) { result == text }
+
   var plain = ""
   for char in text.chars {
+    invariant if is_plain(text) { plain + _rest == text and is_plain(_rest) }
+
     plain.push_char(if char.is_space() { ' ' } else { char })
   }
 
@@ -37,6 +46,19 @@ spec fn sector_spelling(sector: Sector) -> [u8] {
 
 spec fn postcode_spelling(postcode: Postcode) -> [u8] {
   sector_spelling(postcode.sector) + [postcode.first, postcode.second]
+}
+
+// A place as it's written, with a space before any sector's digit.
+pub spec fn written(place: Place) -> [u8] {
+  claim is_plain(result)
+
+  match place {
+    :area(area) => area_spelling(area)
+    :district(district) => district_spelling(district)
+    :sector(sector) => district_spelling(sector.district) + [' ', numeral(sector.digit)]
+    :unit(postcode) => district_spelling(postcode.sector.district)
+      + [' ', numeral(postcode.sector.digit), postcode.first, postcode.second]
+  }
 }
 
 fn digit_of(byte: u8) -> Digit? { Digit.of(try byte.to_digit(10)) }
@@ -108,6 +130,22 @@ pub fn parse_postcode(text: Str) -> Postcode? {
 
 // A sector needs the space before its digit, since that's all that tells LS1 1 from LS11.
 pub fn parse_place(text: Str) -> Place? {
+  claim every area: Area {
+    if text.bytes == written(:area(area)) { result == Place.area(area) }
+  }
+
+  claim every district: District {
+    if text.bytes == written(:district(district)) { result == Place.district(district) }
+  }
+
+  claim every sector: Sector {
+    if text.bytes == written(:sector(sector)) { result == Place.sector(sector) }
+  }
+
+  claim every postcode: Postcode {
+    if text.bytes == written(:unit(postcode)) { result == Place.unit(postcode) }
+  }
+
   plain = normalized(text)
   bytes = without_spaces(plain)
   if postcode_of(bytes) is some(postcode) { return :unit(postcode) }
@@ -116,4 +154,9 @@ pub fn parse_place(text: Str) -> Place? {
   if district_of(bytes) is some(district) { return :district(district) }
   if plain.trim().has(' ') { return none }  // "E N" is likelier two areas with no comma than EN.
   :area(try area_of(bytes))
+}
+
+pub proof fn a_place_reads_back(place: Place) {
+  claim place.text().bytes == written(place)
+  claim parse_place(place.text()) == place
 }
