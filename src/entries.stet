@@ -73,6 +73,13 @@ fn parse_range(typed: Str) -> List<Place> {
     }
   }
 
+  // The short reading of the far end comes first.
+  claim if near_end(typed) is some(first)
+      and far_ends(typed, first)[0] is some(last)
+      and rises(first, last) {
+    succeeds and is_range(result, first, last)
+  }
+
   first = near_end(typed) else fail BadEntry { typed, fault: :not_a_place }
   for end in far_ends(typed, first) {
     if end is some(last) and places_between(first, last) is some(members) { return members }
@@ -98,10 +105,34 @@ pub fn parse_entries(typed: Str) -> List<Entry> {
 type Run { sign: Sign, first: Place, last: Place }
   claim rises(@first, @last)
 
+fn range_text(first: Place, last: Place) -> Text {
+  if first == last { first.text() } else { "{first}-{last.text().trim_prefix(stem(first))}" }
+}
+
+proof fn ends_share_a_stem(first: Place, last: Place) {
+  require rises(first, last)
+  claim last.text().starts_with(stem(first))
+}
+
+// Whatever range is written, its text is accepted, and has exactly the places between its ends.
+pub proof fn a_range_reads_back(first: Place, last: Place) {
+  require rises(first, last)
+  claim near_end(range_text(first, last)) == first
+    and far_ends(range_text(first, last), first)[0] == last
+    and is_range(parse_range(range_text(first, last)), first, last)
+
+  spelling.a_place_reads_back(first)
+  spelling.a_place_reads_back(last)
+  ends_share_a_stem(first, last)
+  prove not first.text().bytes.has('-')
+  prove range_text(first, last).cut('-').0 == first.text().bytes
+  prove near_end(range_text(first, last)) == first
+  prove far_ends(range_text(first, last), first)[0] == last
+}
+
 fn Run.notation(self) -> Text {
   mark = if @sign is :excepted { "!" } else { "" }
-  if @first == @last { return "{mark}{@first}" }
-  "{mark}{@first}-{@last.text().trim_prefix(stem(@first))}"
+  mark + range_text(@first, @last)
 }
 
 spec fn Run.covers(self, entry: Entry) -> Bool {
