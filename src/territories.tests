@@ -1,3 +1,4 @@
+import ./model
 import ./spelling
 
 fn served_by(text: Str, postcode: Str) -> Text {
@@ -101,4 +102,57 @@ test "the check on a transfer's text notices a wrong entry, name or line" {
     "A: LS1-2, !LS1 1\nB: LS3,\nC:\n",
   )
   expect not file.reads_back(wrong, file.network)
+}
+
+table Padding | text: Str {
+  tight       | ""
+  spaces      | "  "
+  tab         | "\t"
+  no_break    | "\u{a0}"
+}
+
+table Ending | text: Str {
+  plain      | "\n"
+  windows    | "\r\n"
+  comment    | "# was: LS1, !M1\r\n"
+  spaced     | "\n\n # Next: M2\n"
+}
+
+data LaidOut {
+  is_named: Bool,
+  items: List<(model.Item, model.Sign)>,
+  padding: Padding,
+  ending: Ending,
+}
+
+// The claim on `transfer` would hold if it always panicked, so this shows that it doesn't.
+test "however a file is laid out, a transfer succeeds, and keeps what it needn't change" (
+  lines: [LaidOut; 3],
+  named: [model.Item; 2],
+  receiver: u8,
+  has_mark: Bool,
+) {
+  var text: Text = if has_mark { byte_order_mark } else { "" }
+  for index, line in lines {
+    pad = line.padding.text
+    list = line.items.map(((item, sign)) => "{sign.mark}{item.text}").join(",{pad}")
+    if line.is_named { text.add("{pad}Café {index}{pad}:") }
+    text.add("{pad}{list}{pad}{line.ending.text}")
+  }
+
+  var file = parse(text)
+  expect file.add_empty("New") is not none
+  to = Int(receiver) % file.territories.size
+  moving = entries.parse_entries("{named[0].text}, {named[1].text}").map(entry => entry.place)
+  rewrite = file.transfer(moving, to)
+
+  old_lines = file.text.split('\n').list()
+  new_lines = rewrite.text.split('\n').list()
+  expect new_lines.size == old_lines.size
+  for index, line in old_lines {
+    is_changed = rewrite.changed.any(id => file.territories[id].line_number == index + 1)
+    expect (new_lines[index] != line) == is_changed
+    expect new_lines[index].cut('#').1 == line.cut('#').1
+    expect new_lines[index].ends_with("\r") == line.ends_with("\r")
+  }
 }
