@@ -245,6 +245,7 @@ table Concurrent | arguments: Str {
   assign         | "assign leeds list"
   give           | "transfer leeds LS1 --to North --write"
   give_back      | "transfer leeds 'LS7 1' --to Central --write"
+  start          | "transfer leeds LS1-2 --to East --new --write"
 }
 
 test "two commands at once act as if one ran after the other" (

@@ -38,3 +38,12 @@ expect_text err 'no such file or folder'
 
 expect_exit 0 "$PROGRAM" --help
 expect_text out usage
+
+# Twenty real processes save at once, and none of their transfers is lost.
+printf 'Giver: LS1-21\nTaker:\n' > shared
+for district in $(seq 20); do
+  "$PROGRAM" transfer shared "LS$district" --to Taker --write 2> "err$district" &
+done
+wait
+printf 'Giver: LS21\nTaker: LS1-20\n' > expected
+diff expected shared
