@@ -14,6 +14,7 @@ test "the postcode is found, however the address is laid out" {
     "17\tLS115AB\tfragile",
     "Unit B2 1st Floor, Leeds LS11 5AB (side door)",
     "Leeds LS11 5AB, LS115AB",
+    "2 Mill St (LS11 5AB) Leeds",
   )
   expect found_in(address) == "LS11 5AB"
 }
@@ -58,6 +59,7 @@ test "a postcode is found before each country, with or without a full stop" {
 test "an address that could mean two postcodes gives both" {
   expect found_in("LS1 4AP, LS2 7EW") == "LS1 4AP, LS2 7EW"
   expect found_in("Mill St L S1 4AP") == "S1 4AP, LS1 4AP"
+  expect found_in("Leeds L S 1 1 5 A B") == "S11 5AB, LS11 5AB"
 }
 
 test "text whose district ends in I or O isn't a second postcode" {

@@ -20,7 +20,7 @@ test "assign reads a file or standard input" with scenarios {
   with_tool(() => {
     served = CommandResult { stdout: "served\tLS1 4AP\tCentral\tls14ap\n" }
     expect run_command("assign leeds list") == served
-    expect run_command("assign leeds", input: "\u{feff}ls14ap\r\n \r\n") == served
+    expect run_command("assign leeds", input: "\u{feff}ls14ap\r\n \r\n\u{a0}\n") == served
     expect run_command("assign leeds -", input: "ls14ap") == served
   })
 }
@@ -132,6 +132,7 @@ test "transfer prints the new file, and saves it only with --write" with scenari
 test "transfer --new starts a territory" with scenarios {
   with_tool(() => {
     expect run_command("transfer leeds LS9,LS10 --to East --new").stdout == "{leeds}East: LS9-10\n"
+    expect run_command("transfer leeds LS9 --to ' East ' --new").stdout == "{leeds}East: LS9\n"
   })
 }
 

@@ -5,6 +5,12 @@ test "a postcode's spacing and case are repaired" {
   expect parse_postcode(typed)?.text() == "LS11 5AB"
 }
 
+test "nothing but a space is skipped in a postcode" {
+  stray = each("-./_*?'\u{1}é¹０\u{200b}\u{fffd}".char_list())
+  at = each(0..=8)
+  expect parse_postcode("{"LS11 5AB"[..at]}{stray}{"LS11 5AB"[at..]}") is none
+}
+
 test "each shape of British postcode is read" {
   text = each("M1 1AE", "B33 8TH", "CR0 2YR", "DN55 1PT", "W1A 0AX", "EC1A 1BB")
   expect parse_postcode(text.replace(" ", ""))?.text() == text

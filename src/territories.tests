@@ -14,6 +14,12 @@ test "names, comments, blank lines and a spreadsheet's line endings" {
   expect parse(text).find("CAFÉ ROW") == 0
 }
 
+test "a comment starts at the first #, and a no-break space is blank" {
+  text = "A: LS1 # , LS2 # old\n\u{a0}\n# B: LS2 # old"
+  expect parse(text).territories.size == 1
+  expect served_by(text, "LS2 1AA") == ""
+}
+
 test "a line with no name is called by its number" {
   expect served_by("# Leeds\nLS1-6, LS11 5-9, !LS4 2\n", "LS11 5AA") == "line 2"
 }
