@@ -44,6 +44,7 @@ fn places_between(first: Place, last: Place) -> List<Place>? {
     invariant rises(first, place) and is_range(members, first, place)
     invariant rises(first, last) == rises(place, last)
 
+    // These are why a step keeps each of the two invariants.
     proof places.step_adds_one_place(first, place)
     proof places.step_nears_the_end(place, last)
     place = try place.successor()
@@ -125,8 +126,6 @@ pub proof fn a_range_reads_back(first: Place, last: Place) {
   spelling.a_place_reads_back(last)
   ends_share_a_stem(first, last)
   prove not first.text().bytes.has('-')
-  prove range_text(first, last).cut('-').0 == first.text().bytes
-  prove near_end(range_text(first, last)) == first
   prove far_ends(range_text(first, last), first)[0] == last
 }
 
@@ -147,7 +146,6 @@ fn add_to_runs(edit runs: List<Run>, entry: Entry) {
   }
 
   if runs.last() is some(run) and run.sign == entry.sign and run.last.successor() == entry.place {
-    proof places.step_adds_one_place(run.first, run.last)
     runs[runs.size - 1].last = entry.place
   } else {
     runs.push(Run { sign: entry.sign, first: entry.place, last: entry.place })

@@ -25,11 +25,6 @@ proof fn size_is_one(servers: Set<TerritoryId>) {
   claim (servers.size == 1) == any only in servers {
     every who: TerritoryId { servers.has(who) == (who == only) }
   }
-
-  if servers.size > 0 { prove servers.has(servers.keys()[0]) }
-  if servers.size > 1 {
-    prove servers.has(servers.keys()[1]) and servers.keys()[0] != servers.keys()[1]
-  }
 }
 
 pub fn look_up(file: TerritoryFile, postcode: Postcode) -> Finding {
