@@ -21,7 +21,6 @@ fn without_country(part: Str) -> Str {
 
 // Each postcode that the last few words of `part` can be joined into.
 fn endings(part: Str) -> List<Postcode> {
-  if without_country(part).size < part.size { return [] }  // A second one, as in "LS11 GB England".
   if spelling.parse_postcode(part) is some(whole) { return [whole] }
   words = part.words().list()
   var found = List<Postcode>(), joined = ""
@@ -34,10 +33,13 @@ fn endings(part: Str) -> List<Postcode> {
 }
 
 fn part_readings(typed: Str) -> List<Postcode> {
-  part = spelling.normalized(typed)
+  plain = spelling.normalized(typed)
+  part = plain.trim().trim_suffix(".").trim_end()
 
-  // The country goes first, or "LS11 UK" would be read as LS1 1UK.
-  endings(without_country(part.trim().trim_suffix(".").trim_end()))
+  // The country goes first, or "LS11 UK" would be read as LS1 1UK. So would "LS11 UK England".
+  rest = without_country(part)
+  has_two_countries = rest.size < part.size and without_country(rest).size < rest.size
+  if has_two_countries { [] } else { endings(rest) }
 }
 
 // Returns every postcode that the address could be taken to have, so that none is a guess.
