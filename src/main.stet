@@ -194,8 +194,8 @@ fn run(command: Command) -> Exit {
   claim never uses files except [files.read, io.update]
   claim before io.update(_, _, _, _) { command is :transfer(options) and options.write }
 
-  // The file is read only during its turn to be updated, or another run's transfer could be lost.
-  claim before io.update(_, _, _, _) { parse_territories never called }
+  // Reading the file before its turn to be updated could lose another run's transfer.
+  claim before io.update(_, _, _, _) { io.read never called and parse_territories never called }
 
   match command {
     :assign(options) => assign(options)
