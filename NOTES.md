@@ -1,7 +1,9 @@
 # Notes
 
 ## Open questions
-None.
+- Should a postcode in the middle of a part make an address `ambiguous`? Today it isn't read, so
+  `LS9 1AA or LS1 1AA` goes to LS1 1AA with no warning, which is close to a guess (rule 6). Reading
+  it would also make `Unit B2 1st Floor, Leeds LS11 5AB` ambiguous, with B2 1ST.
 
 ## Rules that must always hold
 1. LS1 never matches LS10, nor any other place whose text merely starts alike.

@@ -62,20 +62,39 @@ Summaries go to standard error. The exit code is 1 if assign or check met anythi
 
 ## How sure it is
 
-**Proved,** for every possible postcode, once the lines have been read into entries:
-- A place matches a postcode only by whole parts, so district LS1 never matches LS10.
-- No district that's looked up, transferred or put in a new line ends in I or O. Each step of a
-  range of lettered districts goes to the very next one. Reading and writing the range's text is
-  only tested.
-- The territories found are exactly those with the most specific claim that they haven't excepted.
-  None is a gap, and several are a conflict.
-- After a transfer and its compaction, the postcodes named are served by the new territory alone.
-  Every other postcode has the same territories as before, even in a gap or a conflict.
+**Proved,** for every input, and where each proof stops:
+- **Matching.** A place matches a postcode only by whole parts, so district LS1 never matches LS10.
+  No district that's looked up, transferred or put in a new line ends in I or O.
+- **Postcodes.** Once its case and spaces are tidied, a text is read as a postcode just when it
+  spells that postcode. Every place reads back as the program writes it. The tidying is only tested,
+  and so is reading an area, a district or a sector that's typed any other way.
+- **Ranges.** A range is accepted just when its ends rise, and has exactly the places between them.
+  The ranges in a new line cover exactly its entries, and each one's text reads back as those
+  places. Commas, `!` and other ways to type a range's ends are only tested.
+- **Lines.** A line's entries go to its own territory and no other, and a name leads to just the
+  territory that has it. Splitting a file into lines, names and comments is only tested.
+- **Territories.** Those found are exactly the ones with the most specific claim that they haven't
+  excepted. None is a gap, and several are a conflict.
+- **Addresses.** Each postcode that's found in any part of an address is kept. With none, it's
+  `unreadable`, and with several it's `ambiguous`, and neither gets a territory. Which marks set off
+  a part, and finding the postcodes at its end, are only tested.
+- **Reports.** assign makes a row for each address that it looks up. check makes one for each
+  unclear line, and for each conflict or gap when it first meets it. Its counts are of the different
+  postcodes with each status, and of the unclear lines. That each line of the list is looked up, and
+  the wording and printing of the rows and the summary, are only tested.
+- **The exit code** of an assign or a check that finishes is 0 if all that it looked up was served,
+  and otherwise 1. A command that stops with an error exits with 2.
+- **Transfers.** After a transfer and its compaction, the postcodes named are served by the new
+  territory alone. Every other postcode has the same territories as before, even in a gap or a
+  conflict. That's about the entries, and their text is checked as below. Only `transfer --write`
+  changes a file.
 
-**Checked on every transfer,** before anything is printed or saved: the new lines read back as
-those proved entries.
+**Checked on every transfer,** before anything is printed or saved: the new text reads back as those
+proved entries, under the same names and on the same lines. If it didn't, the program would stop.
+It's proved that a text which passes differs from the old file, in who serves what, by just the
+places named going to the territory that `--to` names. That the check always passes, and that this
+text is what's printed or saved, are only tested.
 
-**Only tested:** reading postcodes, addresses, ranges and files; the printed rows and counts; how
-short the new lines are; keeping comments; and that a saved file survives a crash or a second run
-at the same time. Each command is also compared with an independent model, and run at the size of
-the whole country, which is 1.8 million postcodes in 3,000 districts.
+**Also only tested:** how short the new lines are; keeping comments; and that a saved file survives
+a crash or other runs at the same time. Each command is also compared with an independent model, and
+run at the size of the whole country, which is 1.8 million postcodes in 3,000 districts.
