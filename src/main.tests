@@ -111,6 +111,19 @@ test "a carriage return with no line feed hides neither a gap nor a territory" w
   })
 }
 
+test "a postcode with words after it isn't passed over for another" with scenarios {
+  with_tool(() => {
+    address = "2 Mill St, Leeds LS7 1AA West Yorkshire (return to LS1 4AP)"
+    expect run_command("assign leeds", input: address)
+      == CommandResult { exit_code: 1, stdout: "ambiguous\tLS7 1AA, LS1 4AP\t-\t{address}\n" }
+    expect run_command("check leeds", input: "LS9 1AA or LS1 1AA") == CommandResult {
+      exit_code: 1,
+      stdout: "ambiguous\tLS9 1AA, LS1 1AA\t-\tline 1: LS9 1AA or LS1 1AA\n",
+      stderr: "0 postcodes: 0 served, 0 conflicts, 0 gaps; 1 line with no clear postcode\n",
+    }
+  })
+}
+
 const after_move = "Central: LS1-6, LS11 5-9, !LS4 2-3\nNorth: LS4 3, LS6-8  # since May\n"
 
 test "transfer prints the new file, and saves it only with --write" with scenarios {
