@@ -69,3 +69,41 @@ test "text whose district ends in I or O isn't a second postcode" {
 test "any postcode is found at the end of an address" (postcode: Postcode) {
   expect readings("2 Mill St, Leeds {postcode}") == [postcode]
 }
+
+// What may come between two postcodes on a line.
+table Between    | text: Str {
+  space          | " "
+  word           | " or "
+  slash          | "/"
+  bar            | "|"
+  dash           | "–"
+  sentence       | ". Sender: "
+  county         | " West Yorkshire, from "
+  two_countries  | " England UK; "
+  phone          | " 0113 496 0000\t"
+  square_bracket | "], "
+  no_break_space | "\u{a0}"
+  line_separator | "\u{2028}"
+}
+
+data Typed { postcode: Postcode, has_space: Bool, is_lower: Bool }
+
+fn Typed.spelled(self) -> Text {
+  spaced = @postcode.text().replace(" ", if @has_space { " " } else { "" })
+  if @is_lower { spaced.lower_ascii() } else { spaced }
+}
+
+test "whatever is around two postcodes, neither is chosen over the other" (
+  first: Typed,
+  second: Typed,
+) {
+  both = Set.of([first.postcode, second.postcode])
+  for between in Between.all {
+    for (start, end) in [("", ""), ("2 Mill St, Leeds ", " UK."), ("to:", " by Friday")] {
+      found = readings("{start}{first.spelled()}{between.text}{second.spelled()}{end}")
+      expect found.is_empty() or Set.of(found) == both
+    }
+
+    expect Set.of(readings("{first.spelled()}{between.text} {second.spelled()}")) == both
+  }
+}
