@@ -1,9 +1,8 @@
 # Notes
 
 ## Open questions
-- Should a postcode in the middle of a part make an address `ambiguous`? Today it isn't read, so
-  `LS9 1AA or LS1 1AA` goes to LS1 1AA with no warning, which is close to a guess (rule 6). Reading
-  it would also make `Unit B2 1st Floor, Leeds LS11 5AB` ambiguous, with B2 1ST.
+- Should a postcode with words after it be enough by itself? Today `Leeds LS11 5AB West Yorkshire`
+  is `unreadable`. Reading it would also send `Ref AB12CD for Leeds` to AB1 2CD.
 
 ## Rules that must always hold
 1. LS1 never matches LS10, nor any other place whose text merely starts alike.
@@ -32,6 +31,8 @@
   if it has several postcodes. A territory file is refused if a comment runs on past a CR.
 - An address is `ambiguous` if that gives two postcodes, as `Block E N1 9GU` does (N1 or EN1). A
   comma before the postcode settles it.
+- It's `ambiguous` too if a different postcode is anywhere else in it, with its usual space or none,
+  as in `LS9 1AA or LS1 1AA`. A numbered floor or avenue, as in `Unit B2 1st Floor`, isn't one.
 - Blank lines in a list are skipped, and a header row is `unreadable`.
 - In a printed address, a tab becomes a space, and other control characters and bytes that aren't
   UTF-8 become U+FFFD. A territory file has to be UTF-8.

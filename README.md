@@ -75,9 +75,9 @@ Summaries go to standard error. The exit code is 1 if assign or check met anythi
   territory that has it. Splitting a file into lines, names and comments is only tested.
 - **Territories.** Those found are exactly the ones with the most specific claim that they haven't
   excepted. None is a gap, and several are a conflict.
-- **Addresses.** Each postcode that's found in any part of an address is kept. With none, it's
-  `unreadable`, and with several it's `ambiguous`, and neither gets a territory. Which marks set off
-  a part, and finding the postcodes at its end, are only tested.
+- **Addresses.** An address is `unreadable` unless a postcode is found at the end of one of its
+  parts. Then each one that's found anywhere in it is kept, and several make it `ambiguous`. Neither
+  gets a territory. Which marks set off a part, and finding the postcodes in it, are only tested.
 - **Reports.** assign makes a row for each address that it looks up. check makes one for each
   unclear line, and for each conflict or gap when it first meets it. Its counts are of the different
   postcodes with each status, and of the unclear lines. That each line of the list is looked up, and

@@ -70,6 +70,28 @@ test "any postcode is found at the end of an address" (postcode: Postcode) {
   expect readings("2 Mill St, Leeds {postcode}") == [postcode]
 }
 
+test "a postcode that doesn't end a part is never the only reading" {
+  expect found_in(each("Leeds LS11 5AB West Yorkshire", "Ref AB12CD for Leeds")) == ""
+  expect found_in("Unit B2 1st, Leeds LS11 5AB West Yorkshire") == "B2 1ST, LS11 5AB"
+}
+
+test "a floor, an avenue or a house number isn't a second postcode" {
+  start = each(
+    "Flat G1 2nd Floor",
+    "Suite A10 9th flr.",
+    "Unit D2 3rd Avenue",
+    "Unit D2 4th Ave",
+    "No 12 St Anne's Rd",
+    "Flat B2 1 St Anne's Rd",
+  )
+  expect found_in("{start}{each(",", "")} Leeds LS11 5AB") == "LS11 5AB"
+}
+
+test "it takes both an ordinal and its noun to make a floor" {
+  expect found_in("LS9 1AA Floor 2, LS1 1AA") == "LS9 1AA, LS1 1AA"
+  expect found_in("LS9 1ST or LS1 1AA") == "LS9 1ST, LS1 1AA"
+}
+
 // What may come between two postcodes on a line.
 table Between    | text: Str {
   space          | " "

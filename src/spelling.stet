@@ -104,7 +104,8 @@ fn sector_of(bytes: [u8]) -> Sector? {
   Sector { district: try district_of(bytes[..bytes.size - 1]), digit }
 }
 
-fn postcode_of(bytes: [u8]) -> Postcode? {
+// The bytes have to be in capitals, and without spaces.
+pub fn postcode_of(bytes: [u8]) -> Postcode? {
   claim every postcode: Postcode {
     (result == postcode) == (bytes == postcode_spelling(postcode))
   }
