@@ -39,6 +39,10 @@ test "a country is never taken for a postcode's final letters" {
   expect found_in(address) == ""
 }
 
+test "Northern Ireland's initials don't move an address from BT12 to BT1" {
+  expect found_in("Falls Rd, Belfast BT12 NI") == ""
+}
+
 test "a postcode is found before each country, with or without a full stop" {
   country = each(
     "",
