@@ -43,19 +43,26 @@ test "Northern Ireland's initials don't move an address from BT12 to BT1" {
   expect found_in("Falls Rd, Belfast BT12 NI") == ""
 }
 
+const country_names: List<Text> = [
+  "United Kingdom", "Great Britain", "England", "Scotland", "Wales", "Northern Ireland",
+]
+
+// Each name in full, and by its initials if it has several.
+fn country_spellings() -> List<Text> {
+  initials = country_names.map(name => name.words().map(word => word[..1]).join(""))
+  country_names + initials.filter(letters => letters.size > 1)
+}
+
+test "a district or a sector never makes a postcode with a country" (sector: places.Sector) {
+  for country in country_spellings() {
+    for start in ["{sector.district}", "Leeds {sector.district}", "Leeds {sector}"] {
+      for end in ["", ".", " UK"] { expect found_in("{start} {country}{end}") == "" }
+    }
+  }
+}
+
 test "a postcode is found before each country, with or without a full stop" {
-  country = each(
-    "",
-    " UK",
-    " U.K",
-    " GB",
-    " United Kingdom",
-    " Great Britain",
-    " England",
-    " Scotland",
-    " Wales",
-    " Northern Ireland",
-  )
+  country = each(country_spellings().map(name => " {name}") + ["", " U.K"])
   postcode = each("LS11 5AB", "LS1 1GB")
   expect found_in("Leeds {postcode}{country}{each("", ".", " .")}") == postcode
 }
