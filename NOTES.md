@@ -26,7 +26,7 @@
   and `GIR 0AA` are refused.
 - An address is one line. Its postcode has to end the line, or a part that's set off by a comma, a
   semicolon, a tab, a carriage return, quotes or round brackets. One country and a full stop may
-  follow it. `UK` or `GB` as a word by itself is a country, and never a postcode's final letters.
+  follow it. The words `UK`, `GB` and `NI` are countries, and never a postcode's final letters.
 - A line ends in LF or CR LF. A list whose lines end in CR alone is one address, so it's `ambiguous`
   if it has several postcodes. A territory file is refused if a comment runs on past a CR.
 - An address is `ambiguous` if that gives two postcodes, as `Block E N1 9GU` does (N1 or EN1). A

@@ -7,7 +7,7 @@ const separators = ascii_set(",;\t\r\"()")
 const longest_postcode = 7  // Without its space, as in EC1A1BB.
 
 const countries: List<Text> = [
-  "UK", "U.K", "GB", "UNITED KINGDOM", "GREAT BRITAIN", "ENGLAND", "SCOTLAND", "WALES",
+  "UK", "U.K", "GB", "NI", "UNITED KINGDOM", "GREAT BRITAIN", "ENGLAND", "SCOTLAND", "WALES",
   "NORTHERN IRELAND",
 ]
 
