@@ -35,6 +35,10 @@ test "a mistake is reported with its line" {
   ) fails BadLine { line_number: 1, .. }
 }
 
+test "two lines with only a carriage return between them don't make one place" {
+  expect parse("LS11\rBD\r") fails BadLine { line_number: 1, .. }
+}
+
 fn moved(text: Str, named: Str, to: Str) -> Text {
   var file = parse(text)
   receiver = file.find(to) else file.add_empty(to) else panic("not a name")
