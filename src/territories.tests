@@ -39,6 +39,19 @@ test "two lines with only a carriage return between them don't make one place" {
   expect parse("LS11\rBD\r") fails BadLine { line_number: 1, .. }
 }
 
+test "what an editor may show as two lines is never read as one" {
+  line_break = each("\r\u{b}\u{c}\u{85}\u{2028}\u{2029}".char_list())
+  first = each("A:", "A: N", "LS11", "A: LS1,", "A: LS # the rest", "# Leeds")
+  second = each("E1", "BD", "B: LS1")
+  expect parse("Z: M1\n{first}{line_break}{second}\n") fails BadLine { line_number: 2, .. }
+}
+
+test "a stray line break at either end of a line is only a space" {
+  stray = each("\r", "\u{c}", "\u{2028}")
+  text = "{stray}\n{stray}A: LS1{stray}\r\nB:{stray}\n"
+  expect served_by(moved(text, "LS1", "B"), "LS1 1AA") == "B"
+}
+
 fn moved(text: Str, named: Str, to: Str) -> Text {
   var file = parse(text)
   receiver = file.find(to) else file.add_empty(to) else panic("not a name")
