@@ -28,7 +28,8 @@
   semicolon, a tab, a carriage return, quotes or round brackets. One country and a full stop may
   follow it. The words `UK`, `GB` and `NI` are countries, and never a postcode's final letters.
 - A line ends in LF or CR LF. A list whose lines end in CR alone is one address, so it's `ambiguous`
-  if it has several postcodes. A territory file is refused if a comment runs on past a CR.
+  if it has several postcodes. A territory file is refused if a line runs on past a CR or any other
+  line break, such as a form feed or U+2028.
 - An address is `ambiguous` if that gives two postcodes, as `Block E N1 9GU` does (N1 or EN1). A
   comma before the postcode settles it.
 - It's `ambiguous` too if a different postcode is anywhere else in it, with its usual space or none,

@@ -48,18 +48,24 @@ fn split_line(line: Str) -> Line? {
   Line { label, list }
 }
 
-const line_end_rule = "a line has to end in a line feed, and not just a carriage return"
+// Names a character at which an editor may show the line as two.
+fn hidden_line_break(line: Str) -> Str? {
+  for char in unicode.trim(line).chars {
+    if char == '\r' { return "a carriage return" }
+    if char is '\u{b}' | '\u{c}' | '\u{85}' | '\u{2028}' | '\u{2029}' {
+      return "some other line break"
+    }
+  }
 
-// Whether a comment runs on past a carriage return, into what an editor shows as the next line.
-fn hides_a_line(line: Str) -> Bool {
-  line.cut('#').1 is some(comment) and comment.trim_end().has('\r')
+  none
 }
 
 pub fn parse(text: Str) -> TerritoryFile {
   var file = TerritoryFile { territories: [], network: Network(), by_name: Map(), text }
   for index, typed in text.trim_prefix(byte_order_mark).split('\n').list() {
-    if hides_a_line(typed) {
-      fail BadLine { line_number: index + 1, reason: line_end_rule }
+    if hidden_line_break(typed) is some(line_break) {
+      reason = "a line has to end in a line feed, and not just {line_break}"
+      fail BadLine { line_number: index + 1, reason }
     }
 
     if split_line(typed) is some(line) { file.add_line(line, index + 1) }
