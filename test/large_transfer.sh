@@ -1,0 +1,32 @@
+#!/bin/sh
+# Moving thousands of places takes about as long as moving one, in a file that spells out 624,000
+# postcodes.
+set -eu
+
+awk 'BEGIN {
+  for (a = 0; a < 120; a++) {
+    area = sprintf("%c%c", 65 + int(a / 26), 65 + a % 26)
+    print area > "areas"
+    for (d = 1; d <= 25; d++) {
+      district = area d
+      print district > "districts"
+      printf "Lockers %s: %s 0AA-HZ\n", district, district > "territories"
+    }
+  }
+}'
+echo "Rest: $(paste -s -d , areas)" >> territories
+
+start=$(date +%s)
+"$PROGRAM" transfer territories AA1 --to Rest > moved 2> summary
+cpu_seconds=$((4 * ($(date +%s) - start + 1)))
+
+# Moves the places in the file $1, and expects each of the 3,000 givers' lines to end in $2.
+expect_quick() {
+  (
+    ulimit -t "$cpu_seconds"
+    "$PROGRAM" transfer territories "$(paste -s -d , "$1")" --to Rest > moved 2> summary
+  ) || { echo "moving the $1 failed, or took over $cpu_seconds s"; exit 1; }
+  test "$(grep -c "^Lockers.*$2\$" moved)" -eq 3000
+}
+
+expect_quick districts ':'
