@@ -10,6 +10,8 @@ awk 'BEGIN {
     for (d = 1; d <= 25; d++) {
       district = area d
       print district > "districts"
+      print district " 0" > "sectors"
+      print district " 0AA" > "postcodes"
       printf "Lockers %s: %s 0AA-HZ\n", district, district > "territories"
     }
   }
@@ -29,4 +31,7 @@ expect_quick() {
   test "$(grep -c "^Lockers.*$2\$" moved)" -eq 3000
 }
 
+expect_quick areas ':'
 expect_quick districts ':'
+expect_quick sectors ':'
+expect_quick postcodes ' 0AB-HZ'
