@@ -11,12 +11,9 @@ fn Network.serves_all_of(self, territory: TerritoryId, district: District) -> Bo
 
   has_sectors = every digit in 0..10 { @is_sole_server(territory, sector_in(district, u8(digit))) }
   if not has_sectors { return false }
-  has_hole = @signs.any((at, _) => {
-    at is :unit(postcode)
-      and postcode.sector.district == district
-      and not @is_sole_server(territory, at)
-  })
-
+  has_hole = Place.district(district)
+    .inner_places()
+    .any(at => @signs.has(at) and not @is_sole_server(territory, at))
   if has_hole { return false }
 
   prove every postcode: Postcode {

@@ -57,6 +57,57 @@ pub proof fn only_whole_parts_match(place: Place, postcode: Postcode) {
   }
 }
 
+fn Sector.postcodes(self) -> List<Place> {
+  claim every place: Place {
+    result.has(place) == (place is :unit(postcode) and postcode.sector == self)
+  }
+
+  var found = List<Place>()
+  for first in u8('A')..'Z' + 1 {
+    invariant every place: Place {
+      found.has(place)
+        == (place is :unit(postcode) and postcode.sector == self and postcode.first < first)
+    }
+
+    for second in u8('A')..'Z' + 1 {
+      invariant every place: Place {
+        found.has(place)
+          == (place is :unit(postcode)
+            and postcode.sector == self
+            and (postcode.first, postcode.second) < (first, second))
+      }
+
+      found.push(:unit(Postcode { sector: self, first, second }))
+    }
+  }
+
+  found
+}
+
+// Every sector and postcode that could be inside a place. An area has millions, so isn't allowed.
+pub fn Place.inner_places(self) -> List<Place> {
+  require self is not :area(_)
+  claim every place: Place { result.has(place) == (@contains(place) and place != self) }
+
+  if self is :sector(sector) { return sector.postcodes() }
+  :district(district) = self else return []
+  var found = List<Place>()
+  for digit in u8(0)..10 {
+    invariant every place: Place {
+      found.has(place)
+        == (place.widened(2) is :sector(around)
+          and around.district == district
+          and around.digit < digit)
+    }
+
+    sector = Sector { district, digit }
+    found.push(:sector(sector))
+    found.append(sector.postcodes())
+  }
+
+  found
+}
+
 // What a range from `first` to `last` has: both ends, and each place that differs from them only in
 // its last part, where that part is between theirs. A range that falls, or whose ends differ in a
 // wider part, has nothing.

@@ -11,8 +11,24 @@ fn Network.clear_inside(edit self, place: Place) {
     }
   }
 
-  if place is :unit(_) { return }
-  @signs.retain((at, _) => at == place or not place.contains(at))
+  if place is :area(_) {
+    @signs.retain((at, _) => at == place or not place.contains(at))
+    return
+  }
+
+  // A transfer may name thousands of narrower places, so each can't have a pass over every entry.
+  inner = place.inner_places()
+  for done, cleared in inner {
+    invariant every who: TerritoryId, at: Place {
+      if inner[..done].has(at) {
+        @sign(who, at) is none
+      } else {
+        @sign(who, at) == (old self).sign(who, at)
+      }
+    }
+
+    @signs.swap_remove(cleared)
+  }
 }
 
 // Leaves exactly this place with no claims on it, and with no entry of `to`.
