@@ -66,8 +66,9 @@ Summaries go to standard error. The exit code is 1 if assign or check met anythi
 - **Matching.** A place matches a postcode only by whole parts, so district LS1 never matches LS10.
   No district that's looked up, transferred or put in a new line ends in I or O.
 - **Postcodes.** Once its case and spaces are tidied, a text is read as a postcode just when it
-  spells that postcode. Every place reads back as the program writes it. The tidying is only tested,
-  and so is reading an area, a district or a sector that's typed any other way.
+  spells that postcode. Any place that's read has just the letters and digits that were typed, and
+  every place reads back as the program writes it. The tidying is only tested, and so is telling a
+  district from a sector that's typed any other way.
 - **Ranges.** A range is accepted just when its ends rise, and has exactly the places between them.
   The ranges in a new line cover exactly its entries, and each one's text reads back as those
   places. Commas, `!` and other ways to type a range's ends are only tested.

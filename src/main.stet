@@ -170,6 +170,11 @@ fn transferred(options: Transfer, named: [Place], contents: [u8]) -> Outcome {
 }
 
 fn transfer(options: Transfer) -> Exit {
+  // The places that move are all of those that were typed, whether or not the file is saved.
+  claim before transferred(given, moving, _) {
+    identical(given, options) and parse_named(options.places) returns typed and moving == typed
+  }
+
   named = parse_named(options.places)
   path = options.territories.path()
   if options.write {
@@ -205,6 +210,7 @@ fn run(command: Command) -> Exit {
 }
 
 fn main() -> u8 {
+  claim never uses files except [run]
   claim if result == 0 { all_were_served() }
   claim if result == 1 { not all_were_served() }
   claim if run returned _ {

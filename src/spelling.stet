@@ -131,6 +131,16 @@ pub fn parse_postcode(text: Str) -> Postcode? {
 
 // A sector needs the space before its digit, since that's all that tells LS1 1 from LS11.
 pub fn parse_place(text: Str) -> Place? {
+  // However a place is typed, no character but a space is corrected, added or dropped.
+  claim if result is some(place) {
+    normalized(text).bytes.filter(byte => byte != ' ') == match place {
+      :area(area) => area_spelling(area)
+      :district(district) => district_spelling(district)
+      :sector(sector) => sector_spelling(sector)
+      :unit(postcode) => postcode_spelling(postcode)
+    }
+  }
+
   claim every area: Area {
     if text.bytes == written(:area(area)) { result == Place.area(area) }
   }
