@@ -1,8 +1,20 @@
 # Notes
 
 ## Open questions
+- Should an entry that could be two places with no comma be refused? Today its spacing is repaired,
+  with no warning, in a territory's line or a transfer: `LS11 BD` is LS1 1BD, `B S1` is BS1, and
+  `E1 W` is E1W. Refusing those would also refuse `LS11 5 AB` and `EC1 A`, which work today.
+- Should an address's spacing be repaired where that splits a district? Today `Leeds LS11 WY` is
+  served as LS1 1WY, and `Services, M62 EB` as M6 2EB. Making those `unreadable` would do the same to
+  `LS14 AP`, typed for LS1 4AP.
 - Should a postcode with words after it be enough by itself? Today `Leeds LS11 5AB West Yorkshire`
   is `unreadable`. Reading it would also send `Ref AB12CD for Leeds` to AB1 2CD.
+- Should a list with no addresses fail? Today assign and check exit with 0, so a script can't tell
+  an export that came out empty from one that's wholly served.
+- Should a comma in a name be refused? Today `Leeds, North` is allowed, and in a conflict's row it
+  looks like two territories.
+- Do new lines have to be the shortest possible? Today `LS4 2AA-ZZ` isn't shortened to `LS4 2`, and
+  giving LS2 to the line `LS, LS1-3` makes it `LS, LS1, LS3`. Each serves the right postcodes.
 
 ## Rules that must always hold
 1. LS1 never matches LS10, nor any other place whose text merely starts alike.
@@ -44,5 +56,6 @@
 - A new line has claims and then exceptions, in order, joined into ranges, and without exceptions
   that have no wider claim. It's compact, but not always the shortest possible: the giver's line
   shows what it lost, though the receiver's narrower entry would win anyway.
-- A transfer removes all lines' entries inside the places named. If it leaves the receiver with all
-  of a district, it's written as a transfer of that district.
+- A transfer removes all lines' entries inside the places named, but doesn't rewrite a line just to
+  drop an exception that has no wider claim. If it leaves the receiver with all of a district, it's
+  written as a transfer of that district.
