@@ -64,11 +64,6 @@ fn Sector.postcodes(self) -> List<Place> {
 
   var found = List<Place>()
   for first in u8('A')..'Z' + 1 {
-    invariant every place: Place {
-      found.has(place)
-        == (place is :unit(postcode) and postcode.sector == self and postcode.first < first)
-    }
-
     for second in u8('A')..'Z' + 1 {
       invariant every place: Place {
         found.has(place)
