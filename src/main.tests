@@ -255,6 +255,53 @@ test "a transfer's new lines step over I and O" with scenarios {
   })
 }
 
+const three = "Central: LS1-6\nSouth: LS10-11\nManchester: M\n"
+
+test "a missing comma or a stray space never makes a different place" with scenarios {
+  with_tool(() => {
+    for (typed, fault) in [
+      ("LS11 BD", entries.Fault.not_a_place),
+      ("B S1", :not_a_place),
+      ("E1 W", :not_a_place),
+      ("LS1 2 3", :not_a_place),
+      ("LS11 5 AB", :not_a_place),
+      ("EC1 A", :not_a_place),
+      ("LS1 15AB", :not_a_place),
+      ("EC1 A-C", :not_a_place),
+      ("LS1 1AA-LS11 BD", :not_a_range),
+      ("LS1 1AA-B D", :not_a_range),
+    ] {
+      message = "\"{typed}\" {fault.advice} (check its spaces: a comma may be missing)"
+      write_file("three", three)
+      for saving in ["", " --write"] {
+        expect run_command("transfer three 'LS5, {typed}' --to South{saving}") == refused(message)
+      }
+
+      expect read_file("three") == three
+
+      for start in ["", "LS, !"] {
+        bad = "Central: LS1-6\nSouth: {start}{typed}\n"
+        write_file("bad", bad)
+        for command in ["assign bad list", "check bad list", "transfer bad M --to South --write"] {
+          expect run_command(command) == refused("bad:2: {message}")
+        }
+
+        expect read_file("bad") == bad
+      }
+    }
+  })
+}
+
+test "spaces are allowed before a number, and around a dash, a comma or a !" with scenarios {
+  with_tool(() => {
+    central = "Central: LS 1 - 6 , ! LS4 2\n"
+    write_file("spaced", "{central}North: LS7\n")
+    moved = run_command("transfer spaced 'ls 11  5, LS124AB, LS13 1AB - AD, EC1A - C' --to North")
+    expect moved.exit_code == 0
+    expect moved.stdout == "{central}North: EC1A-C, LS7, LS11 5, LS12 4AB, LS13 1AB-AD\n"
+  })
+}
+
 table Concurrent | arguments: Str {
   assign         | "assign leeds list"
   give           | "transfer leeds LS1 --to North --write"
