@@ -4,6 +4,11 @@ fn expanded(typed: Str) -> Text {
     .join(",")
 }
 
+fn refusal(typed: Str) -> Text {
+  read = expanded(typed) catch e { return e.text() }
+  "\"{typed}\" was read as {read}"
+}
+
 test "the spec's line" {
   expect expanded("LS1-6, LS11 5-9, !LS4 2")
     == "LS1,LS2,LS3,LS4,LS5,LS6,LS11 5,LS11 6,LS11 7,LS11 8,LS11 9,!LS4 2"
@@ -49,6 +54,73 @@ test "a missing comma or a stray one is refused" {
   }
 
   expect parse_entries(each("LS1,", "LS1,,LS2", "!")) fails BadEntry { fault: :blank, .. }
+}
+
+table Space | text: Str {
+  one       | " "
+  several   | "   "
+  tab       | "\t"
+  no_break  | "\u{a0}"
+}
+
+// Where a place may have spaces, counted in the letters and digits that come before them.
+fn open_points(place: Place) -> List<Int> {
+  area = place.widened(0).text().size
+  district = place.widened(1).text().size
+  match place {
+    :area(_) => []
+    :district(_) => [area]
+    :sector(_) | :unit(_) => [area, district]
+  }
+}
+
+// Each way to type a place with `space` between some of its characters, and whether that's allowed.
+// Whether a space comes between two final digits is left alone, since that tells LS1 1 from LS11.
+fn spacings(place: Place, space: Str) -> List<(Text, Bool)> {
+  bare = place.text().replace(" ", "")
+  var ways: List<(Text, Bool)> = [(bare[..1], true)]
+  for point in 1..bare.size {
+    next = bare[point..point + 1]
+    is_open = open_points(place).has(point)
+    joined = ways.map(((start, is_allowed)) => ("{start}{next}", is_allowed))
+    apart = ways.map(((start, is_allowed)) => ("{start}{space}{next}", is_allowed and is_open))
+    ways = match place {
+      :sector(_) if point == bare.size - 1 => apart
+      :district(_) if bare[point - 1].is_digit() and bare[point].is_digit() => joined
+      else => joined + apart
+    }
+  }
+
+  ways
+}
+
+test "a place has spaces only before its district's number or its sector's digit" (
+  postcode: places.Postcode,
+  space: Space,
+) {
+  for level in 0..4 {
+    place = Place.unit(postcode).widened(level)
+    for (typed, is_allowed) in spacings(place, space.text) {
+      padded = "{space.text}{typed.lower_ascii()}{space.text}"
+      for entry in [typed, "!{padded}", "{padded}-{place}", "{place}-{padded}"] {
+        if is_allowed {
+          expect parse_entries(entry).map(read => read.place) == [place]
+        } else {
+          expect refusal(entry).contains("a comma may be missing")
+        }
+      }
+    }
+  }
+}
+
+test "a range's short end may have spaces around it, but none inside it" (space: Space) {
+  pad = space.text
+  for (near, far) in [("LS9", "11"), ("EC1A", "C"), ("LS1 5", "9"), ("LS1 4AZ", "BB")] {
+    expect expanded("{near}{pad}-{pad}{far}{pad}") == expanded("{near}-{far}")
+    if far.size == 2 {
+      expect refusal("{near}-{far[..1]}{pad}{far[1..]}").contains("a comma may be missing")
+    }
+  }
 }
 
 fn rewritten(typed: Str) -> Text { format_entries(parse_entries(typed)) }

@@ -167,6 +167,14 @@ pub fn parse_place(text: Str) -> Place? {
   :area(try area_of(bytes))
 }
 
+// Either text may have more spaces around it. Other spaces, and small letters, are tidied to these.
+pub proof fn two_places_are_never_one(text: Str, first: Str, second: Str) {
+  require is_plain(text), text.bytes == first.bytes + [' '] + second.bytes
+  claim if parse_place(first) is not none and parse_place(second) is not none {
+    parse_place(text) is none
+  }
+}
+
 pub proof fn a_place_reads_back(place: Place) {
   claim place.text().bytes == written(place)
   claim parse_place(place.text()) == place
