@@ -1,9 +1,6 @@
 # Notes
 
 ## Open questions
-- Should an entry that could be two places with no comma be refused? Today its spacing is repaired,
-  with no warning, in a territory's line or a transfer: `LS11 BD` is LS1 1BD, `B S1` is BS1, and
-  `E1 W` is E1W. Refusing those would also refuse `LS11 5 AB` and `EC1 A`, which work today.
 - Should an address's spacing be repaired where that splits a district? Today `Leeds LS11 WY` is
   served as LS1 1WY, and `Services, M62 EB` as M6 2EB. Making those `unreadable` would do the same to
   `LS14 AP`, typed for LS1 4AP.
@@ -31,11 +28,12 @@
 10. An exception binds only its own line. After `!LS4 2`, another line's `LS` picks that sector up.
 11. `EC1` doesn't cover `EC1A`. `EC1A-Z` names the lettered districts.
 12. A district's transfer takes a third territory's sectors inside it, and any gap or conflict too.
+13. Two places with only spaces between them are never read as one.
 
 ## Other rules
 - A sector needs its space: `LS11` is a district, `LS1 1` is a sector, and `LS115` is refused.
-- Only a postcode's spacing and case are repaired. So `LS11 AB` is LS1 1AB, while `LS1 OAP`, `LS01`
-  and `GIR 0AA` are refused.
+- Only a postcode's spacing and case are repaired, so `LS1 OAP`, `LS01` and `GIR 0AA` are refused.
+- Any refused entry with a stray space gets the hint about a comma, even `LS1 OAP`.
 - An address is one line. Its postcode has to end the line, or a part that's set off by a comma, a
   semicolon, a tab, a carriage return, quotes or round brackets. One country and a full stop may
   follow it. The words `UK`, `GB` and `NI` are countries, and never a postcode's final letters.

@@ -24,6 +24,10 @@ The most specific entry wins, and equally specific claims are a conflict. A rang
 its members. `!` makes an exception from its own line's equal or wider entries. A line with no name
 is called by its number, as in `line 3`, and `#` starts a comment.
 
+A place may have spaces at two points: before the district's number, and before the sector's digit.
+So `LS 11`, `ls 11  5` and `LS115AB` are read. Any other space in a place is refused, in a line or a
+transfer, since a comma may be missing, as in `LS11 BD`. Spaces may surround a dash, a comma or `!`.
+
 No British district ends in I or O, so `LS1O 1AA`, with a letter O, isn't a postcode, and is never
 corrected. An address with no other postcode is `unreadable`, and a territory's line or a transfer
 that names such a district is refused. A range of lettered districts steps over both letters, so
@@ -67,8 +71,9 @@ Summaries go to standard error. The exit code is 1 if assign or check met anythi
   No district that's looked up, transferred or put in a new line ends in I or O.
 - **Postcodes.** Once its case and spaces are tidied, a text is read as a postcode just when it
   spells that postcode. Any place that's read has just the letters and digits that were typed, and
-  every place reads back as the program writes it. The tidying is only tested, and so is telling a
-  district from a sector that's typed any other way.
+  every place reads back as the program writes it. Two places with only spaces between them are
+  never read as one place. The tidying is only tested. So are which other spaces a place may have,
+  and telling a district from a sector that's typed any other way.
 - **Ranges.** A range is accepted just when its ends rise, and has exactly the places between them.
   The ranges in a new line cover exactly its entries, and each one's text reads back as those
   places. Commas, `!` and other ways to type a range's ends are only tested.

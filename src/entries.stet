@@ -17,7 +17,11 @@ pub table Fault | advice: Str {
 pub data BadEntry { typed: Text, fault: Fault }
 
 pub BadEntry is Shown {
-  fn text(self) -> Text { "\"{unicode.trim(@typed)}\" {@fault.advice}" }
+  fn text(self) -> Text {
+    is_misspaced = @fault is not :blank and @typed.split('-').any(spelling.has_stray_space)
+    hint = if is_misspaced { " (check its spaces: a comma may be missing)" } else { "" }
+    "\"{unicode.trim(@typed)}\" {@fault.advice}{hint}"
+  }
 }
 
 // The start of a place's text that the far end of a range needn't repeat.
@@ -59,7 +63,7 @@ fn near_end(typed: Str) -> Place? { parse_place(typed.cut('-').0) }
 // What the far end may mean, if it's written short and if it's in full. A lone place is both ends.
 fn far_ends(typed: Str, first: Place) -> [Place?; 2] {
   end = typed.cut('-').1 else return [first, none]
-  [parse_place(stem(first) + end), parse_place(end)]
+  [parse_place(stem(first) + unicode.trim(end)), parse_place(end)]
 }
 
 fn parse_range(typed: Str) -> List<Place> {
@@ -126,6 +130,9 @@ pub proof fn a_range_reads_back(first: Place, last: Place) {
   spelling.a_place_reads_back(last)
   ends_share_a_stem(first, last)
   prove not first.text().bytes.has('-')
+  spec short = last.text().trim_prefix(stem(first))
+  prove spelling.is_plain(short) and not short.bytes.has(' ') or first is :area(_)
+  prove unicode.trim(short) == short
   prove far_ends(range_text(first, last), first)[0] == last
 }
 

@@ -173,6 +173,7 @@ test "a refused transfer leaves the file alone" with scenarios {
   })
 }
 
+const spacing_hint = " (check its spaces: a comma may be missing)"
 const south = "South: LS10-11\nOuter: LS\n"
 
 test "assign can't read an O for a zero, or an I for a one, at a district's end" with scenarios {
@@ -218,7 +219,7 @@ test "a district that ends in I or O is refused in a territory's line or a trans
       ("EC1O-Z", :not_a_place),
       ("EC1A-I", :not_a_range),
     ] {
-      message = "\"{typed}\" {fault.advice}"
+      message = "\"{typed}\" {fault.advice}{if typed == "LS1 O" { spacing_hint } else { "" }}"
       write_file("south", south)
       expect run_command("transfer south '{typed}' --to South") == refused(message)
       expect run_command("transfer south '{typed}' --to South --write") == refused(message)
@@ -271,7 +272,7 @@ test "a missing comma or a stray space never makes a different place" with scena
       ("LS1 1AA-LS11 BD", :not_a_range),
       ("LS1 1AA-B D", :not_a_range),
     ] {
-      message = "\"{typed}\" {fault.advice} (check its spaces: a comma may be missing)"
+      message = "\"{typed}\" {fault.advice}{spacing_hint}"
       write_file("three", three)
       for saving in ["", " --write"] {
         expect run_command("transfer three 'LS5, {typed}' --to South{saving}") == refused(message)

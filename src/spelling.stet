@@ -1,4 +1,4 @@
-// Reads places as people type them, in either case and with their spacing repaired.
+// Reads places as people type them, in either case and with more or fewer spaces.
 import ./places { Area, Digit, District, DistrictLetter, Letter, Place, Postcode, Sector }
 
 // The text has only capitals, digits and ordinary spaces.
@@ -129,6 +129,36 @@ pub fn parse_postcode(text: Str) -> Postcode? {
   postcode_of(without_spaces(normalized(text)))
 }
 
+// Whether a word of a place may start here. After the area's letters, the first digit starts the
+// district's number, and the last one is the sector's.
+fn can_start_word(plain: [u8], at: Int) -> Bool {
+  before = plain[..at]
+  if before.all(byte => byte == ' ') { return true }
+  plain[at].is_digit()
+    and before.any(byte => byte.is_letter())
+    and not (before.any(byte => byte.is_digit()) and plain[at + 1..].any(byte => byte.is_digit()))
+}
+
+// A place may have spaces before its district's number and its sector's digit. Any other could be
+// where a comma is missing, as in "LS11 BD".
+pub fn has_stray_space(text: Str) -> Bool {
+  spec tidied = normalized(text).bytes
+  claim result == any at in 1..tidied.size {
+    tidied[at - 1] == ' ' and tidied[at] != ' ' and not can_start_word(tidied, at)
+  }
+
+  claim every place: Place {
+    if text.bytes == written(place) { not result }
+  }
+
+  plain = normalized(text).into_bytes()
+  for at in 1..plain.size {
+    if plain[at - 1] == ' ' and plain[at] != ' ' and not can_start_word(plain, at) { return true }
+  }
+
+  false
+}
+
 // A sector needs the space before its digit, since that's all that tells LS1 1 from LS11.
 pub fn parse_place(text: Str) -> Place? {
   // However a place is typed, no character but a space is corrected, added or dropped.
@@ -157,14 +187,22 @@ pub fn parse_place(text: Str) -> Place? {
     if text.bytes == written(:unit(postcode)) { result == Place.unit(postcode) }
   }
 
+  if has_stray_space(text) { return none }
   plain = normalized(text)
   bytes = without_spaces(plain)
   if postcode_of(bytes) is some(postcode) { return :unit(postcode) }
   ends_in_lone_digit = plain.trim().bytes.last_items(2) is [' ', '0'..='9']
   if ends_in_lone_digit and sector_of(bytes) is some(sector) { return :sector(sector) }
   if district_of(bytes) is some(district) { return :district(district) }
-  if plain.trim().has(' ') { return none }  // "E N" is likelier two areas with no comma than EN.
   :area(try area_of(bytes))
+}
+
+proof fn a_place_starts_with_a_letter(text: Str) {
+  require is_plain(text), parse_place(text) is not none
+  claim text.bytes.find_where(byte => byte != ' ') is some(at) and text.bytes[at].is_letter()
+
+  spec bare = text.bytes.filter(byte => byte != ' ')
+  prove bare.size > 0 and bare[0].is_letter()
 }
 
 // Either text may have more spaces around it. Other spaces, and small letters, are tidied to these.
@@ -172,6 +210,16 @@ pub proof fn two_places_are_never_one(text: Str, first: Str, second: Str) {
   require is_plain(text), text.bytes == first.bytes + [' '] + second.bytes
   claim if parse_place(first) is not none and parse_place(second) is not none {
     parse_place(text) is none
+  }
+
+  if parse_place(first) is not none and parse_place(second) is not none {
+    prove is_plain(first) and is_plain(second)
+    a_place_starts_with_a_letter(first)
+    a_place_starts_with_a_letter(second)
+    spec start = first.size + 1 + (second.bytes.find_where(byte => byte != ' ') else 0)
+    prove text.bytes[start - 1] == ' ' and text.bytes[start].is_letter()
+    prove not can_start_word(text, start)
+    prove has_stray_space(text)
   }
 }
 
