@@ -303,6 +303,35 @@ test "spaces are allowed before a number, and around a dash, a comma or a !" wit
   })
 }
 
+test "an address in LS11 isn't sent to LS1" with scenarios {
+  with_tool(() => {
+    write_file("three", three)
+    var input = "", rows = ""
+    for (address, finding) in [
+      ("Leeds LS11 WY", "unreadable\t-\t-"),
+      ("Services, M62 EB", "unreadable\t-\t-"),
+      ("LS14 AP", "unreadable\t-\t-"),
+      ("ls 10 ab, UK", "unreadable\t-\t-"),
+      ("LS14AP", "served\tLS1 4AP\tCentral"),
+      ("Leeds LS115 AB", "served\tLS11 5AB\tSouth"),
+      ("LS1 15AB", "served\tLS11 5AB\tSouth"),
+      ("LS11 5 AB", "served\tLS11 5AB\tSouth"),
+      ("LS14 AP, LS1 4AP", "served\tLS1 4AP\tCentral"),
+      ("LS14 AP (return to LS11 5AB)", "ambiguous\tLS1 4AP, LS11 5AB\t-"),
+    ] {
+      input.add("{address}\n")
+      rows.add("{finding}\t{address}\n")
+    }
+
+    expect run_command("assign three", input: input) == CommandResult { exit_code: 1, stdout: rows }
+    expect run_command("check three", input: "Leeds LS11 WY") == CommandResult {
+      exit_code: 1,
+      stdout: "unreadable\t-\t-\tline 1: Leeds LS11 WY\n",
+      stderr: "0 postcodes: 0 served, 0 conflicts, 0 gaps; 1 line with no clear postcode\n",
+    }
+  })
+}
+
 table Concurrent | arguments: Str {
   assign         | "assign leeds list"
   give           | "transfer leeds LS1 --to North --write"
