@@ -61,6 +61,54 @@ test "a district or a sector never makes a postcode with a country" (sector: pla
   }
 }
 
+test "a district's two digits are never split, whatever letters follow them" (
+  postcode: Postcode,
+  number: u8,
+) {
+  area = postcode.sector.district.area
+  digits = (number % 100).zero_pad(2)
+  letters = postcode.text().last_bytes(2)
+  for start in ["", "Leeds ", "Services, ", "Block E ", "M62 EB; "] {
+    for district in ["{area}{digits} ", "{area} {digits}  ", "{area}{digits}\u{a0}"] {
+      for end in [letters, "{letters[..1]} {letters[1..]}.", "{letters} UK", "{letters}, Leeds"] {
+        address = "{start}{district}{end}"
+        expect found_in(address) == "" and found_in(address.lower_ascii()) == ""
+      }
+    }
+  }
+}
+
+test "any other spacing of a postcode is repaired" (postcode: Postcode) {
+  bare = postcode.text().replace(" ", "")
+  area_size = postcode.sector.district.area.text().size
+  var spacings: List<Text> = [bare[..1]]
+  for at in 1..bare.size {
+    spacings = spacings.flat_map(start => ["", " "].map(gap => "{start}{gap}{bare[at..at + 1]}"))
+  }
+
+  for typed in spacings {
+    is_country = ["UK", "GB", "NI"].any(country => typed.ends_with(" {country}"))
+    is_split = bare.size == area_size + 4 and typed.contains("{bare[area_size..area_size + 2]} ")
+    expect found_in(typed) == if is_split or is_country { "" } else { postcode.text() }
+  }
+}
+
+test "a reading that splits a district casts doubt on any other postcode, and never confirms one" (
+  other: Postcode,
+) {
+  both = Set.of(readings("LS1 4AP") + [other])
+  for address in ["LS14 AP (return to {other})", "{other}, Leeds LS14 AP"] {
+    expect Set.of(readings(address)) == both
+  }
+
+  if both.size == 2 {
+    expect Set.of(readings("LS14 AP, {other} West Yorkshire")) == both
+  }
+
+  expect found_in("LS14 AP, LS1 4AP West Yorkshire") == ""
+  expect found_in("LS1 4AP or LS14 AP") == ""
+}
+
 test "a postcode is found before each country, with or without a full stop" {
   country = each(country_spellings().map(name => " {name}") + ["", " U.K"])
   postcode = each("LS11 5AB", "LS1 1GB")
