@@ -1,9 +1,9 @@
 # Notes
 
 ## Open questions
-- Should an address's spacing be repaired where that splits a district? Today `Leeds LS11 WY` is
-  served as LS1 1WY, and `Services, M62 EB` as M6 2EB. Making those `unreadable` would do the same to
-  `LS14 AP`, typed for LS1 4AP.
+- What's the status of a line with a split district and no postcode that's enough by itself? Today
+  `LS14 AP, LS11 5AB West Yorkshire` is `ambiguous`, since it has another postcode. `LS11 WY, M62 EB`
+  has none, so it's `unreadable`, and so is `LS14 AP, LS1 4AP West Yorkshire`. None is served.
 - Should a postcode with words after it be enough by itself? Today `Leeds LS11 5AB West Yorkshire`
   is `unreadable`. Reading it would also send `Ref AB12CD for Leeds` to AB1 2CD.
 - Should a list with no addresses fail? Today assign and check exit with 0, so a script can't tell

@@ -45,6 +45,14 @@ the repaired postcode, the territory and the address.
 
 The other statuses are `conflict`, `unreadable` (no postcode) and `ambiguous` (more than one).
 
+An address's spacing is repaired, as in `LS14AP`, `LS115 AB` or `LS1 15AB`, with two limits:
+- If the area's letters are followed by two digits together and then a space, no parcel is sent by a
+  reading that splits those digits. So `Leeds LS11 WY` is `unreadable`, and so is `LS14 AP`, even if
+  it was typed for LS1 4AP. Such a reading still casts doubt on another postcode, so
+  `LS14 AP (return to LS11 5AB)` is `ambiguous`.
+- A second postcode is overlooked if it's both oddly spaced and in the middle of a part of the
+  address, as the first one is in `LS 9 1AA or LS1 1AA`. Commas and the like set off the parts.
+
 **check** reads a list of postcodes in the same way, and prints only the problems, each once.
 
     $ printf 'LS1 4AP\nLS6 1AA\nLS4 2AB\n' | lockers check leeds.txt
@@ -82,8 +90,10 @@ Summaries go to standard error. The exit code is 1 if assign or check met anythi
 - **Territories.** Those found are exactly the ones with the most specific claim that they haven't
   excepted. None is a gap, and several are a conflict.
 - **Addresses.** An address is `unreadable` unless a postcode is found at the end of one of its
-  parts. Then each one that's found anywhere in it is kept, and several make it `ambiguous`. Neither
-  gets a territory. Which marks set off a part, and finding the postcodes in it, are only tested.
+  parts. If that one splits no district, each one that's found anywhere in it is kept, and several
+  make it `ambiguous`. Neither gets a territory, and nor does an address whose parts end only in
+  readings that split a district. Which marks set off a part, finding the postcodes in it, and
+  telling which of them split a district, are only tested.
 - **Reports.** assign makes a row for each address that it looks up. check makes one for each
   unclear line, and for each conflict or gap when it first meets it. Its counts are of the different
   postcodes with each status, and of the unclear lines. That each line of the list is looked up, and

@@ -56,33 +56,67 @@ fn mentions(part: Str) -> List<Postcode> {
   found
 }
 
+// Whether the part ends like "LS11 WY", which is only a postcode if LS11 is split to make LS1 1WY.
+fn splits_district(part: [u8]) -> Bool {
+  last = part.find_last_where(byte => byte.is_digit()) else return false
+  part.get(last - 1) is some('0'..='9')
+    and part.get(last + 1) == ' '
+    and part[..last - 1].trim_end().last() is some('A'..='Z')
+}
+
 // An address's postcode has to be one of the `endings` of a part. One of the `mentions` is too
-// doubtful to send a parcel to, but is enough to cast doubt on another.
-data Sightings { endings: List<Postcode>, mentions: List<Postcode> }
+// doubtful to send a parcel to, but is enough to cast doubt on another. So is an ending that
+// splits a district.
+data Sightings { endings: List<Postcode>, mentions: List<Postcode>, is_split: Bool }
+
+fn Sightings.is_firm(self) -> Bool { not @endings.is_empty() and not @is_split }
+
+spec fn Sightings.has(self, postcode: Postcode) -> Bool {
+  @endings.has(postcode) or @mentions.has(postcode)
+}
+
+spec fn has_several(parts: [Sightings]) -> Bool {
+  any one: Postcode, other: Postcode {
+    one != other and parts.any(part => part.has(one)) and parts.any(part => part.has(other))
+  }
+}
 
 fn sightings(typed: Str) -> Sightings {
   plain = spelling.normalized(typed)
   part = plain.trim().trim_suffix(".").trim_end()
 
-  // The country goes first, or "LS11 UK" would be read as LS1 1UK. So would "LS11 UK England".
+  // The country goes first, or "LS1 1 UK" would be read as LS1 1UK. So would "LS1 1 UK England".
   rest = without_country(part)
+  is_split = splits_district(rest)
   has_two_countries = rest.size < part.size and without_country(rest).size < rest.size
-  if has_two_countries { return Sightings { endings: [], mentions: mentions(rest) } }
-  if spelling.parse_postcode(rest) is some(whole) {
-    return Sightings { endings: [whole], mentions: [] }
+  if has_two_countries {
+    return Sightings { endings: [], mentions: mentions(rest), is_split }
   }
 
-  Sightings { endings: endings(rest), mentions: mentions(rest) }
+  if spelling.parse_postcode(rest) is some(whole) {
+    return Sightings { endings: [whole], mentions: [], is_split }
+  }
+
+  Sightings { endings: endings(rest), mentions: mentions(rest), is_split }
 }
 
 // Returns every postcode that the address could be taken to have, so that none is a guess.
 pub fn readings(address: Str) -> List<Postcode> {
-  // Once a postcode ends some part, none that's seen in any part is passed over.
   spec seen = address.split_in(separators).map(part => sightings(part))
+
+  // Once a postcode ends some part, none that's seen in any part is passed over. Endings that all
+  // split a district only count beside a mention, and then only to make the address ambiguous.
+  spec is_readable = seen.any(part => part.is_firm())
+    or (seen.any(part => not part.endings.is_empty())
+      and seen.any(part => not part.mentions.is_empty())
+      and has_several(seen))
   claim every postcode: Postcode {
-    result.has(postcode)
-      == (seen.any(part => not part.endings.is_empty())
-        and seen.any(part => part.endings.has(postcode) or part.mentions.has(postcode)))
+    result.has(postcode) == (is_readable and seen.any(part => part.has(postcode)))
+  }
+
+  // No parcel is sent by a reading that splits a district, or that has words after it.
+  claim if result is [only] {
+    seen.any(part => part.endings.has(only) and not part.is_split)
   }
 
   // A postcode that the address repeats is one reading.
@@ -93,14 +127,20 @@ pub fn readings(address: Str) -> List<Postcode> {
   var found = Set<Postcode>()
   for done, part in parts {
     invariant every postcode: Postcode {
-      found.has(postcode) == parts[..done].any(
-        earlier => earlier.endings.has(postcode) or earlier.mentions.has(postcode)
-      )
+      found.has(postcode) == parts[..done].any(earlier => earlier.has(postcode))
     }
 
     found.extend(part.mentions)
     found.extend(part.endings)
   }
 
-  found.keys()
+  all = found.keys()
+  prove if all.size > 1 { all[0] != all[1] and found.has(all[0]) and found.has(all[1]) }
+  prove (all.size > 1) == has_several(parts)
+  prove every part in parts {
+    if part.is_firm() { found.has(part.endings[0]) }
+  }
+
+  is_in_doubt = all.size > 1 and parts.any(part => not part.mentions.is_empty())
+  if is_in_doubt or parts.any(part => part.is_firm()) { all } else { [] }
 }
