@@ -4,14 +4,6 @@
 - What's the status of a line with a split district and no postcode that's enough by itself? Today
   `LS14 AP, LS11 5AB West Yorkshire` is `ambiguous`, since it has another postcode. `LS11 WY, M62 EB`
   has none, so it's `unreadable`, and so is `LS14 AP, LS1 4AP West Yorkshire`. None is served.
-- Should a postcode with words after it be enough by itself? Today `Leeds LS11 5AB West Yorkshire`
-  is `unreadable`. Reading it would also send `Ref AB12CD for Leeds` to AB1 2CD.
-- Should a list with no addresses fail? Today assign and check exit with 0, so a script can't tell
-  an export that came out empty from one that's wholly served.
-- Should a comma in a name be refused? Today `Leeds, North` is allowed, and in a conflict's row it
-  looks like two territories.
-- Do new lines have to be the shortest possible? Today `LS4 2AA-ZZ` isn't shortened to `LS4 2`, and
-  giving LS2 to the line `LS, LS1-3` makes it `LS, LS1, LS3`. Each serves the right postcodes.
 
 ## Rules that must always hold
 1. LS1 never matches LS10, nor any other place whose text merely starts alike.
@@ -37,6 +29,7 @@
 - An address is one line. Its postcode has to end the line, or a part that's set off by a comma, a
   semicolon, a tab, a carriage return, quotes or round brackets. One country and a full stop may
   follow it. The words `UK`, `GB` and `NI` are countries, and never a postcode's final letters.
+  A postcode with other words after it isn't enough by itself.
 - A line ends in LF or CR LF. A list whose lines end in CR alone is one address, so it's `ambiguous`
   if it has several postcodes. A territory file is refused if a line runs on past a CR or any other
   line break, such as a form feed or U+2028.
@@ -44,11 +37,12 @@
   comma before the postcode settles it.
 - It's `ambiguous` too if a different postcode is anywhere else in it, with its usual space or none,
   as in `LS9 1AA or LS1 1AA`. A numbered floor or avenue, as in `Unit B2 1st Floor`, isn't one.
-- Blank lines in a list are skipped, and a header row is `unreadable`.
+- Blank lines in a list are skipped, and a header row is `unreadable`. If that leaves no lines, check
+  prints no rows, says `no postcodes to check` and exits with 2, while assign exits with 0.
 - In a printed address, a tab becomes a space, and other control characters and bytes that aren't
   UTF-8 become U+FFFD. A territory file has to be UTF-8.
 - The first mistake in a territory file stops any command. A stray comma is one, and so is a name
-  used twice, whatever its case. A name can't have a colon, a # or a control character.
+  used twice, whatever its case. A name can't have a colon, a comma, a # or a control character.
 - A transfer can't have exceptions. It rewrites only the lines whose entries change, and keeps their
   comments. A territory that loses everything keeps an empty line.
 - A new line has claims and then exceptions, in order, joined into ranges, and without exceptions
