@@ -70,7 +70,8 @@ it over the old one instead, and `--new` starts a new territory.
     new lines for: Central, North (not saved without --write)
 
 Summaries go to standard error. The exit code is 1 if assign or check met anything that isn't
-`served`, and 2 for a bad argument or a file that can't be used.
+`served`, and 2 for a bad argument or a file that can't be used. It's 2 as well if check's list is
+empty or has only blank lines, while assign exits with 0 for such a list.
 
 ## How sure it is
 
@@ -99,7 +100,8 @@ Summaries go to standard error. The exit code is 1 if assign or check met anythi
   postcodes with each status, and of the unclear lines. That each line of the list is looked up, and
   the wording and printing of the rows and the summary, are only tested.
 - **The exit code** of an assign or a check that finishes is 0 if all that it looked up was served,
-  and otherwise 1. A command that stops with an error exits with 2.
+  and otherwise 1. A command that stops with an error exits with 2, and check never finishes
+  without looking up a line.
 - **Transfers.** After a transfer and its compaction, the postcodes named are served by the new
   territory alone. Every other postcode has the same territories as before, even in a gap or a
   conflict. That's about the entries, and their text is checked as below. Only `transfer --write`

@@ -96,6 +96,9 @@ fn check(options: Lookup) -> Exit {
     result == if all_were_served() { Exit.success } else { Exit.findings }
   }
 
+  // A list with nothing in it never passes.
+  claim if succeeds { reports.assign.calls.size > 0 }
+
   // Each finding is recorded as it is, and a row is made for each new problem.
   claim if succeeds { reports.Audit.record.calls.size == reports.assign.calls.size }
   claim before reports.Audit.record(_, recorded) {
@@ -113,6 +116,7 @@ fn check(options: Lookup) -> Exit {
     if audit.record(finding) { print(finding.row(file, "line {line_number}: {listed}")) }
   }))
 
+  if audit.is_empty() { fail Refusal { message: "no postcodes to check" } }
   io.print_error(audit.summary())
   if audit.is_clean() { :success } else { :findings }
 }

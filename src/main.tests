@@ -89,10 +89,19 @@ test "check passes only a list that's wholly served" with scenarios {
   with_tool(() => {
     expect run_command("check leeds list")
       == CommandResult { stderr: "1 postcode: 1 served, 0 conflicts, 0 gaps\n" }
-    expect run_command("check leeds")
-      == CommandResult { stderr: "0 postcodes: 0 served, 0 conflicts, 0 gaps\n" }
     for line in ["LS6 1AA", "LS9 1AA", "Leeds", "LS1 1AA, LS2 1AA"] {
       expect run_command("check leeds", input: line).exit_code == 1
+    }
+  })
+}
+
+test "an empty list fails check, but not assign" with scenarios {
+  with_tool(() => {
+    for empty in ["", "\n  \n", "\u{feff}\r\n\t\u{a0}"] {
+      write_file("list", empty)
+      expect run_command("check leeds list") == refused("no postcodes to check")
+      expect run_command("check leeds", input: empty) == refused("no postcodes to check")
+      expect run_command("assign leeds list") == CommandResult {}
     }
   })
 }
@@ -384,9 +393,9 @@ test "rows, counts and exit codes match the model, with repeats and unclear line
     write_file("file", file)
     write_file("list", list.map(line => line.text).join("\n"))
     expect run_command("assign file list")
-      == CommandResult { exit_code: report.exit_code, stdout: report.rows }
+      == CommandResult { exit_code: report.assign_code, stdout: report.rows }
     expect run_command("check file list") == CommandResult {
-      exit_code: report.exit_code,
+      exit_code: report.check_code,
       stdout: report.problems,
       stderr: report.summary,
     }

@@ -134,10 +134,15 @@ fn counted(number: Int, noun: Str) -> Text {
   if number == 1 { "1 {noun}" } else { "{number} {noun}s" }
 }
 
-// What assign prints, what check prints, and the exit code of both.
-pub data Report { rows: Text, problems: Text, summary: Text, exit_code: u8 }
+// What assign prints, what check prints, and the exit code of each.
+pub data Report { rows: Text, problems: Text, summary: Text, assign_code: u8, check_code: u8 }
 
 pub fn report(file: Str, list: [Listed]) -> Report {
+  if list.all(line => line is :blank) {
+    summary = "lockers: no postcodes to check\n"
+    return Report { rows: "", problems: "", summary, assign_code: 0, check_code: 2 }
+  }
+
   var rows = "", problems = "", server_counts = List<Int>(), unclear = 0
   for index, line in list {
     if line is :blank { continue }
@@ -165,12 +170,8 @@ pub fn report(file: Str, list: [Listed]) -> Report {
     summary.add("; {counted(unclear, "line")} with no clear postcode")
   }
 
-  Report {
-    rows,
-    exit_code: if problems.is_empty() { 0 } else { 1 },
-    problems,
-    summary: summary + "\n",
-  }
+  code: u8 = if problems.is_empty() { 0 } else { 1 }
+  Report { rows, problems, summary: summary + "\n", assign_code: code, check_code: code }
 }
 
 pub fn unreadable_row(detail: Str) -> Text { "unreadable\t-\t-\t{detail}\n" }

@@ -137,6 +137,12 @@ pub fn Audit.record(edit self, finding: Finding) -> Bool {
   finding.status is not :served
 }
 
+pub fn Audit.is_empty(self) -> Bool {
+  claim result == every status: Status { @count(status) == 0 }
+
+  @counts.is_empty()
+}
+
 pub fn Audit.is_clean(self) -> Bool {
   claim result == every status: Status { status is :served or @count(status) == 0 }
 
