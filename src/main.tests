@@ -165,7 +165,7 @@ test "a refused transfer leaves the file alone" with scenarios {
       ("leeds LS1 --to north --new", "\"north\" is already a territory"),
       (
         "leeds LS1 --to a:b --new",
-        "a name can't be blank, or have a colon, a # or a control character",
+        "a name can't be blank, or have a colon, a comma, a # or a control character",
       ),
       ("leeds '' --to North", "name one or more places to transfer, with no exceptions"),
       ("leeds 'LS1, !LS1 2' --to North", "name one or more places to transfer, with no exceptions"),
@@ -179,6 +179,19 @@ test "a refused transfer leaves the file alone" with scenarios {
     expect run_command("transfer leeds LS4 3 --to North --write").exit_code == 2
     expect read_file("leeds") == leeds
     expect read_file("x") is none
+  })
+}
+
+test "a name with a comma is refused, since a row would show it as two" with scenarios {
+  with_tool(() => {
+    expect run_command("transfer leeds LS6 --to 'Leeds, North' --new --write")
+      == refused(territories.name_rule)
+    expect read_file("leeds") == leeds
+
+    write_file("bad", "LS1, LS2  # no name, so: fine\nLeeds,North: LS6\n")
+    for command in ["assign bad list", "check bad list", "transfer bad LS1 --to 'line 1'"] {
+      expect run_command(command) == refused("bad:2: {territories.name_rule}")
+    }
   })
 }
 

@@ -26,7 +26,7 @@ pub type TerritoryFile {
 
 pub data BadLine { line_number: Int, reason: Text }
 
-pub const name_rule = "a name can't be blank, or have a colon, a # or a control character"
+pub const name_rule = "a name can't be blank, or have a colon, a comma, a # or a control character"
 
 // Whether a name reads back as itself at the start of a line, and is safe in a report's column.
 fn is_name(name: Str) -> Bool {
@@ -34,7 +34,7 @@ fn is_name(name: Str) -> Bool {
     and name == unicode.trim(name)
     and not name.contains(byte_order_mark)
     and not name.char_list()
-      .any(char => char is ':' | '#' | '\t' | '\n' or char.is_unsafe_to_print())
+      .any(char => char is ':' | ',' | '#' | '\t' | '\n' or char.is_unsafe_to_print())
 }
 
 // The parts of a territory's line. `label` is all that precedes the colon.

@@ -96,7 +96,8 @@ test "a new territory goes on a new last line" {
   expect moved("A: LS1-2\r\n# end", "LS1", "B") == "A: LS2\r\n# end\r\nB: LS1\r\n"
 
   var file = parse("A: LS1")
-  expect file.add_empty(each("a", "", " B", "B: C", "#4", "B\nC", "B\rC", "\u{feff}B")) is none
+  expect file.add_empty(each("a", "", " B", "B: C", "B, C", "#4", "B\nC", "B\rC", "\u{feff}B"))
+    is none
 }
 
 test "a damaged file is refused, or else can be rewritten" (position: u8, byte: u8?, to_new: Bool) {
