@@ -116,6 +116,9 @@ fn check(options: Lookup) -> Exit {
     if audit.record(finding) { print(finding.row(file, "line {line_number}: {listed}")) }
   }))
 
+  // Proving this apart from the test for an empty list keeps the search short.
+  prove audit.is_clean() == all_were_served()
+
   if audit.is_empty() { fail Refusal { message: "no postcodes to check" } }
   io.print_error(audit.summary())
   if audit.is_clean() { :success } else { :findings }

@@ -218,7 +218,6 @@ pub proof fn two_places_are_never_one(text: Str, first: Str, second: Str) {
     a_place_starts_with_a_letter(second)
     spec start = first.size + 1 + (second.bytes.find_where(byte => byte != ' ') else 0)
     prove text.bytes[start - 1] == ' ' and text.bytes[start].is_letter()
-    prove not can_start_word(text, start)
     prove has_stray_space(text)
   }
 }
