@@ -1,9 +1,7 @@
 # Notes
 
 ## Open questions
-- What's the status of a line with a split district and no postcode that's enough by itself? Today
-  `LS14 AP, LS11 5AB West Yorkshire` is `ambiguous`, since it has another postcode. `LS11 WY, M62 EB`
-  has none, so it's `unreadable`, and so is `LS14 AP, LS1 4AP West Yorkshire`. None is served.
+None.
 
 ## Rules that must always hold
 1. LS1 never matches LS10, nor any other place whose text merely starts alike.
@@ -21,6 +19,10 @@
 11. `EC1` doesn't cover `EC1A`. `EC1A-Z` names the lettered districts.
 12. A district's transfer takes a third territory's sectors inside it, and any gap or conflict too.
 13. Two places with only spaces between them are never read as one.
+14. Every postcode that changed is in exactly one row of changes, which names its territories before
+    and after as assign would. No other postcode is in any row.
+15. A row's count is exactly the different listed postcodes in its places.
+16. `changes` never writes a file.
 
 ## Other rules
 - A sector needs its space: `LS11` is a district, `LS1 1` is a sector, and `LS115` is refused.
@@ -37,6 +39,9 @@
   comma before the postcode settles it.
 - It's `ambiguous` too if a different postcode is anywhere else in it, with its usual space or none,
   as in `LS9 1AA or LS1 1AA`. A numbered floor or avenue, as in `Unit B2 1st Floor`, isn't one.
+- With a split district and no postcode that's enough by itself, a line is `ambiguous` if it has
+  another postcode, as `LS14 AP, LS11 5AB West Yorkshire` does. Otherwise it's `unreadable`, as
+  `LS11 WY, M62 EB` and `LS14 AP, LS1 4AP West Yorkshire` are.
 - Blank lines in a list are skipped, and a header row is `unreadable`. If that leaves no lines, check
   prints no rows, says `no postcodes to check` and exits with 2, while assign exits with 0.
 - In a printed address, a tab becomes a space, and other control characters and bytes that aren't
@@ -51,3 +56,11 @@
 - A transfer removes all lines' entries inside the places named, but doesn't rewrite a line just to
   drop an exception that has no wider claim. If it leaves the receiver with all of a district, it's
   written as a transfer of that district.
+- An area has 340 possible districts: 0 to 99, and 0 to 9 with each letter but I and O. So a change
+  to `LS0-99` isn't one to all of `LS`.
+- If narrower entries keep every postcode of an area from changing as its whole-area entries do,
+  that change's row leaves the area out, and never says `LS, !LS`.
+- A row's count is plain digits. The summary's numbers have commas and singulars as check's do, as
+  in `no changes: 0 of 1 listed postcode`.
+- A transfer reads all of its list before it opens the territory file, so a slow list holds up no
+  other run.
