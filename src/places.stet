@@ -79,6 +79,40 @@ fn Sector.postcodes(self) -> List<Place> {
   found
 }
 
+fn District.sectors(self) -> List<Place> {
+  var found = List<Place>()
+  for digit in u8(0)..10 { found.push(:sector(Sector { district: self, digit })) }
+
+  found
+}
+
+fn Area.districts(self) -> List<Place> {
+  var found = List<Place>()
+  for number in u8(0)..100 {
+    found.push(:district(District { area: self, number, letter: none }))
+  }
+
+  for number in u8(0)..10 {
+    for byte in u8('A')..'Z' + 1 {
+      if DistrictLetter.of(byte) is some(letter) {
+        found.push(:district(District { area: self, number, letter }))
+      }
+    }
+  }
+
+  found
+}
+
+// Every possible place that's inside this one, and just one level narrower.
+pub fn Place.children(self) -> List<Place> {
+  match self {
+    :area(area) => area.districts()
+    :district(district) => district.sectors()
+    :sector(sector) => sector.postcodes()
+    :unit(_) => []
+  }
+}
+
 // Every sector and postcode that could be inside a place. An area has millions, so isn't allowed.
 pub fn Place.inner_places(self) -> List<Place> {
   require self is not :area(_)
