@@ -106,6 +106,9 @@ pub fn Network.servers(self, place: Place) -> Set<TerritoryId> {
   Set()
 }
 
+// Each place that some territory has an entry for.
+pub fn Network.named_places(self) -> List<Place> { @signs.keys() }
+
 pub fn Network.entries_by_territory(self) -> Map<TerritoryId, Set<Entry>> {
   var lists = Map<TerritoryId, Set<Entry>>()
   for place, signs in @signs {
