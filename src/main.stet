@@ -3,6 +3,7 @@ import cli
 import io
 import system
 import unicode
+import ./comparison { Comparison }
 import ./entries
 import ./network
 import ./places { Place }
@@ -15,6 +16,7 @@ type Command =
   | assign(Lookup)      // print the territory that serves each address
   | check(Lookup)       // report the conflicts and gaps in a list of postcodes
   | transfer(Transfer)  // move places to a territory, and print the new file
+  | changes(Changes)    // show who loses what to whom between two territory files
 
 data Lookup {
   territories: cli.File,
@@ -29,8 +31,11 @@ data Transfer {
   write: Bool,   // save the new file over the old one, instead of printing it
 }
 
+data Changes { was: cli.File, now: cli.File }
+
 Command is cli.Cli
 Lookup is cli.Cli { territories as "TERRITORIES", list as "LIST" }
+Changes is cli.Cli { was as "OLD", now as "NEW" }
 
 Transfer is cli.Cli {
   territories as "TERRITORIES", places as "PLACES", to as "--to NAME"
@@ -202,6 +207,17 @@ fn transfer(options: Transfer) -> Exit {
   :success
 }
 
+fn changes(options: Changes) -> Exit {
+  claim never uses files except [files.read]
+
+  was = parse_territories(options.was.text(), io.read(options.was.path()))
+  now = parse_territories(options.now.text(), io.read(options.now.path()))
+  report = reports.report_changes(Comparison { was, now })
+  io.with_stdout(print => print(report.rows))
+  io.print_error(report.summary)
+  if report.is_clean { :success } else { :findings }
+}
+
 fn run(command: Command) -> Exit {
   claim never uses files except [files.read, io.update]
   claim before io.update(_, _, _, _) { command is :transfer(options) and options.write }
@@ -213,15 +229,20 @@ fn run(command: Command) -> Exit {
     :assign(options) => assign(options)
     :check(options) => check(options)
     :transfer(options) => transfer(options)
+    :changes(options) => changes(options)
   }
+}
+
+spec fn nothing_was_found() -> Bool {
+  all_were_served() and every changes(_) returned exit { exit is :success }
 }
 
 fn main() -> u8 {
   claim never uses files except [run]
-  claim if result == 0 { all_were_served() }
-  claim if result == 1 { not all_were_served() }
+  claim if result == 0 { nothing_was_found() }
+  claim if result == 1 { not nothing_was_found() }
   claim if run returned _ {
-    result == if all_were_served() { 0 } else { 1 }
+    result == if nothing_was_found() { 0 } else { 1 }
   }
 
   claim if run failed _ { result == 2 }

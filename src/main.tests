@@ -439,3 +439,63 @@ test "as the model reads the new lines, a transfer moves just what it names" (
     }
   })
 }
+
+const central_north = "Central: LS1-6, LS11 5-9, !LS4 2\nNorth: LS6-8\n"
+
+// Also expects both files to be left as they were.
+fn run_changes(was: Str, now: Str) -> CommandResult {
+  write_file("old", was)
+  write_file("new", now)
+  compared = run_command("changes old new")
+  expect read_file("old") == was and read_file("new") == now
+  compared
+}
+
+test "changes prints a row for each way that postcodes changed" with scenarios {
+  with_tool(() => {
+    expect run_changes(central_north, "Central: LS1-4, LS11 5-9, !LS4 2-3\nNorth: LS4 3, LS5-8\n")
+      == CommandResult {
+        stdout: "served\tLS4 3, LS5\tCentral\tNorth\t-\nserved\tLS6\tCentral, North\tNorth\t-\n",
+        stderr: "2 changes\n",
+      }
+
+    west = "West: LS1 0-8, LS1 9AA-ZZ, LS10 1AB-AD, EC1H-J, EC1"
+    rows = [
+      "served\tEC1\t-\tWest\t-\n",
+      "served\tEC1H-J, LS1, LS10 1AB-AD\tCity\tWest\t-\n",
+      "served\tM1\tline 2\tline 3\t-\n",
+    ]
+    expect run_changes(
+      "City: EC1A-Z, LS1, LS10\nM1\n",
+      "City: EC1A-G, EC1K-Z, LS1, LS10\n{west}\nM1\n",
+    ) == CommandResult { stdout: rows.join(""), stderr: "3 changes\n" }
+  })
+}
+
+test "changes exits with 1 for a new gap or conflict, but not for one that was there"
+    with scenarios {
+  with_tool(() => {
+    tidied = "# tidied\nnorth: LS7 0-9, LS3\nCENTRAL: LS1-4, LS7, !LS4\nSpare:\n"
+    expect run_changes("Central: LS1-3\nNorth: LS3, LS7\n", tidied)
+      == CommandResult { stderr: "no changes\n" }
+    expect run_changes("A: LS1-2", "A: LS1")
+      == CommandResult { exit_code: 1, stdout: "gap\tLS2\tA\t-\t-\n", stderr: "1 change\n" }
+    expect run_changes("A: M\nB: M\nC: M", "c: M\na: M") == CommandResult {
+      exit_code: 1,
+      stdout: "conflict\tM\tA, B, C\tc, a\t-\n",
+      stderr: "1 change\n",
+    }
+  })
+}
+
+test "changes names the file that can't be used" with scenarios {
+  with_tool(() => {
+    bad = "Central: LS1-6\nNorth: LS8-7\n"
+    reason = "\"LS8-7\" {entries.Fault.not_a_range.advice}"
+    expect run_changes(central_north, bad) == refused("new:2: {reason}")
+    expect run_changes(bad, central_north) == refused("old:2: {reason}")
+    for operands in ["x leeds", "leeds x"] {
+      expect run_command("changes {operands}") == refused("x: no such file or folder")
+    }
+  })
+}

@@ -1,6 +1,8 @@
 // The rows that the commands print. Their columns are separated by tabs.
 import printf
 import ./addresses
+import ./comparison { Change, Comparison }
+import ./entries
 import ./network { TerritoryId }
 import ./places { Postcode }
 import ./territories { TerritoryFile }
@@ -27,6 +29,12 @@ proof fn size_is_one(servers: Set<TerritoryId>) {
   }
 }
 
+table status_of(server_count: Int) -> Status {
+  0    => :gap
+  1    => :served
+  else => :conflict
+}
+
 pub fn look_up(file: TerritoryFile, postcode: Postcode) -> Finding {
   claim result.postcodes == [postcode]
   claim every territory: TerritoryId {
@@ -40,13 +48,7 @@ pub fn look_up(file: TerritoryFile, postcode: Postcode) -> Finding {
 
   servers = file.network.servers(:unit(postcode))
   proof size_is_one(servers)
-  status: Status = match servers.size {
-    0 => :gap
-    1 => :served
-    else => :conflict
-  }
-
-  Finding { status, postcodes: [postcode], servers }
+  Finding { status: status_of(servers.size), postcodes: [postcode], servers }
 }
 
 pub fn assign(file: TerritoryFile, address: Str) -> Finding {
@@ -162,4 +164,26 @@ pub fn Audit.summary(self) -> Text {
   }
 
   text
+}
+
+fn change_row(files: Comparison, change: Change) -> Text {
+  status = status_of(change.way.after.size)
+  before = files.was.names(Set.of(change.way.before))
+  after = files.now.names(Set.of(change.way.after))
+  "{status.name}\t{entries.format_entries(change.entries)}\t{cell(before)}\t{cell(after)}\t-\n"
+}
+
+pub data ChangeReport { rows: Text, summary: Text, is_clean: Bool }
+
+pub fn report_changes(files: Comparison) -> ChangeReport {
+  changes = files.changes()
+  ChangeReport {
+    rows: changes.map(change => change_row(files, change)).join(""),
+    summary: if changes.is_empty() {
+      "no changes"
+    } else {
+      changes.size.with_noun("change", "changes")
+    },
+    is_clean: changes.all(change => change.way.after.size == 1),
+  }
 }
