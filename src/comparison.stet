@@ -2,7 +2,7 @@
 import ./entries { Entry, Sign }
 import ./network { TerritoryId }
 import ./outline { Outline }
-import ./places { Place }
+import ./places { Place, Postcode }
 import ./territories { TerritoryFile }
 
 pub data Comparison { was: TerritoryFile, now: TerritoryFile }
@@ -81,4 +81,12 @@ pub fn Comparison.changes(self) -> List<Change> {
   var changes = by_way.map((way, spelled) => Change { way, entries: spelled })
   changes.sort_by(change => change.first_place().sort_key())
   changes
+}
+
+// How many of the postcodes went each way.
+pub fn Comparison.tally(self, postcodes: Set<Postcode>) -> Map<Way, Int> {
+  var counts = Map<Way, Int>()
+  for postcode in postcodes { counts.increment(@way(:unit(postcode))) }
+
+  counts
 }

@@ -31,11 +31,15 @@ data Transfer {
   write: Bool,   // save the new file over the old one, instead of printing it
 }
 
-data Changes { was: cli.File, now: cli.File }
+data Changes {
+  was: cli.File,
+  now: cli.File,
+  list: cli.FileOrDash?,  // the postcodes or addresses to count, or - for standard input
+}
 
 Command is cli.Cli
 Lookup is cli.Cli { territories as "TERRITORIES", list as "LIST" }
-Changes is cli.Cli { was as "OLD", now as "NEW" }
+Changes is cli.Cli { was as "OLD", now as "NEW", list as "LIST" }
 
 Transfer is cli.Cli {
   territories as "TERRITORIES", places as "PLACES", to as "--to NAME"
@@ -49,6 +53,8 @@ table Exit | code: u8 {
 
 // Why a command couldn't do its job, in words for the user.
 data Refusal { message: Text }
+
+const empty_list = "no postcodes to check"
 
 fn parse_territories(name: Str, contents: [u8]) -> TerritoryFile {
   text = contents.utf8() else fail Refusal { message: "{name}: the file isn't UTF-8" }
@@ -66,6 +72,14 @@ fn each_listed<E>(path: Path?, handle: fn(Int, Str) fails E | io.Error) {
     line = bytes.utf8_lossy()
     if not unicode.trim(line).is_empty() { handle(line_number, line) }
   })
+}
+
+fn read_listing(list: cli.FileOrDash?) -> reports.Listing? {
+  source = try list
+  var listing = reports.Listing {}
+  each_listed(source.path(), (_, address) => listing.add(address))
+  if listing.postcodes.is_empty() and listing.unclear == 0 { fail Refusal { message: empty_list } }
+  listing
 }
 
 spec fn all_were_served() -> Bool {
@@ -124,7 +138,7 @@ fn check(options: Lookup) -> Exit {
   // Proving this apart from the test for an empty list keeps the search short.
   prove audit.is_clean() == all_were_served()
 
-  if audit.is_empty() { fail Refusal { message: "no postcodes to check" } }
+  if audit.is_empty() { fail Refusal { message: empty_list } }
   io.print_error(audit.summary())
   if audit.is_clean() { :success } else { :findings }
 }
@@ -212,7 +226,7 @@ fn changes(options: Changes) -> Exit {
 
   was = parse_territories(options.was.text(), io.read(options.was.path()))
   now = parse_territories(options.now.text(), io.read(options.now.path()))
-  report = reports.report_changes(Comparison { was, now })
+  report = reports.report_changes(Comparison { was, now }, read_listing(options.list))
   io.with_stdout(print => print(report.rows))
   io.print_error(report.summary)
   if report.is_clean { :success } else { :findings }

@@ -499,3 +499,59 @@ test "changes names the file that can't be used" with scenarios {
     }
   })
 }
+
+test "changes counts each listed postcode once" with scenarios {
+  with_tool(() => {
+    write_file("old", "Central: LS1-6, LS11 5-9\nSouth: LS10-11\n")
+    write_file("new", "South: LS10-11\nCentral: LS1-5, LS11\n")
+    write_file("list", "LS1 1AA\nLS6 2AB\nLS11 5AB\n2 Mill St, Leeds ls115ab\n\nLS11 9ZZ\nM1 1AA\n")
+    rows = [
+      "gap\tLS6\tCentral\t-\t1\n",
+      "conflict\tLS11 0-4\tSouth\tSouth, Central\t0\n",
+      "conflict\tLS11 5-9\tCentral\tSouth, Central\t2\n",
+    ]
+    expect run_command("changes old new list") == CommandResult {
+      exit_code: 1,
+      stdout: rows.join(""),
+      stderr: "3 changes: 3 of 5 listed postcodes\n",
+    }
+  })
+}
+
+test "an unclear line counts in no row, and makes changes exit with 1" with scenarios {
+  with_tool(() => {
+    write_file(
+      "old",
+      "Central: LS1-6, !LS4 2\nNorth: LS7-8\nOuter: LS, !LS29\nBradford: BD1-15, LS28\n",
+    )
+    write_file("new", "Central:\nNorth: LS\nOuter:\nBradford: BD1-15\n")
+    input = "postcode\nLS4 2AB\nLS10 1AA\nLS1 4AP\nLS7 1AA\nLS28 5AA\nLS29 1AA or LS1 1AA\n"
+    rows = [
+      "served\tLS, !LS1-3, !LS4 0-1, !LS4 3-9, !LS5-8, !LS28-29\tOuter\tNorth\t2\n",
+      "served\tLS1-3, LS4 0-1, LS4 3-9, LS5-6\tCentral\tNorth\t1\n",
+      "served\tLS28\tBradford\tNorth\t1\n",
+      "served\tLS29\t-\tNorth\t0\n",
+    ]
+    expect run_command("changes old new -", input: input) == CommandResult {
+      exit_code: 1,
+      stdout: rows.join(""),
+      stderr: "4 changes: 4 of 5 listed postcodes; 2 lines with no clear postcode\n",
+    }
+  })
+}
+
+test "changes reads a list only if it's given one, and refuses an empty one" with scenarios {
+  with_tool(() => {
+    expect run_command("changes leeds leeds", input: "postcode")
+      == CommandResult { stderr: "no changes\n" }
+    expect run_command("changes leeds leeds list", input: "postcode")
+      == CommandResult { stderr: "no changes: 0 of 1 listed postcode\n" }
+
+    write_file("blank", "\n \n")
+    for list in ["blank", "-"] {
+      expect run_command("changes leeds blank {list}") == refused("no postcodes to check")
+    }
+
+    expect run_command("changes leeds blank x") == refused("x: no such file or folder")
+  })
+}

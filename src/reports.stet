@@ -157,33 +157,66 @@ pub fn Audit.summary(self) -> Text {
   postcodes = @seen.size.with_noun("postcode", "postcodes")
   conflicts = @count(:conflict).with_noun("conflict", "conflicts")
   gaps = @count(:gap).with_noun("gap", "gaps")
-  var text = "{postcodes}: {@count(:served).with_commas()} served, {conflicts}, {gaps}"
-  unclear = @count(:unreadable) + @count(:ambiguous)
-  if unclear > 0 {
-    text.add("; {unclear.with_noun("line", "lines")} with no clear postcode")
-  }
-
-  text
+  unclear = unclear_note(@count(:unreadable) + @count(:ambiguous))
+  "{postcodes}: {@count(:served).with_commas()} served, {conflicts}, {gaps}{unclear}"
 }
 
-fn change_row(files: Comparison, change: Change) -> Text {
-  status = status_of(change.way.after.size)
-  before = files.was.names(Set.of(change.way.before))
-  after = files.now.names(Set.of(change.way.after))
-  "{status.name}\t{entries.format_entries(change.entries)}\t{cell(before)}\t{cell(after)}\t-\n"
+fn unclear_note(lines: Int) -> Text {
+  if lines == 0 {
+    ""
+  } else {
+    "; {lines.with_noun("line", "lines")} with no clear postcode"
+  }
+}
+
+// The different postcodes of a list, and how many of its lines were unreadable or ambiguous.
+pub data Listing { postcodes: Set<Postcode> = Set(), unclear: Size = 0 }
+
+pub fn Listing.add(edit self, address: Str) {
+  if addresses.readings(address) is [postcode] { @postcodes.add(postcode) } else { @unclear += 1 }
+}
+
+// `listed` is how many postcodes of the list are in the change's places, if there's a list.
+data ChangeRow { change: Change, listed: Int? }
+
+fn change_rows(files: Comparison, list: Listing?) -> List<ChangeRow> {
+  changes = files.changes()
+  listing = list else return changes.map(change => ChangeRow { change, listed: none })
+  counts = files.tally(listing.postcodes)
+  changes.map(change => ChangeRow { change, listed: counts.get(change.way) else 0 })
+}
+
+fn ChangeRow.status(self) -> Status { status_of(@change.way.after.size) }
+
+fn ChangeRow.line(self, files: Comparison) -> Text {
+  spelled = entries.format_entries(@change.entries)
+  before = files.was.names(Set.of(@change.way.before))
+  after = files.now.names(Set.of(@change.way.after))
+  count: Text = if @listed is some(number) { "{number}" } else { "-" }
+  "{@status().name}\t{spelled}\t{cell(before)}\t{cell(after)}\t{count}\n"
+}
+
+fn change_summary(rows: [ChangeRow], list: Listing?) -> Text {
+  changes: Text = if rows.is_empty() {
+    "no changes"
+  } else {
+    rows.size.with_noun("change", "changes")
+  }
+
+  listing = list else return changes
+  changed = rows.filter_map(row => row.listed).sum()
+  total = listing.postcodes.size.with_noun("listed postcode", "listed postcodes")
+  "{changes}: {changed.with_commas()} of {total}{unclear_note(listing.unclear)}"
 }
 
 pub data ChangeReport { rows: Text, summary: Text, is_clean: Bool }
 
-pub fn report_changes(files: Comparison) -> ChangeReport {
-  changes = files.changes()
+pub fn report_changes(files: Comparison, list: Listing?) -> ChangeReport {
+  rows = change_rows(files, list)
+  is_unclear = list is some(listing) and listing.unclear > 0
   ChangeReport {
-    rows: changes.map(change => change_row(files, change)).join(""),
-    summary: if changes.is_empty() {
-      "no changes"
-    } else {
-      changes.size.with_noun("change", "changes")
-    },
-    is_clean: changes.all(change => change.way.after.size == 1),
+    rows: rows.map(row => row.line(files)).join(""),
+    summary: change_summary(rows, list),
+    is_clean: rows.all(row => row.status() is :served) and not is_unclear,
   }
 }
