@@ -555,3 +555,27 @@ test "changes reads a list only if it's given one, and refuses an empty one" wit
     expect run_command("changes leeds blank x") == refused("x: no such file or folder")
   })
 }
+
+test "changes matches the model, whatever the order of the lines and the case of their names" (
+  lines: model.Lines,
+  edits: model.Lines,
+  keeps_entries: [Bool; 3],
+  first: model.Listed,
+  others: List<model.Listed>,
+) with scenarios {
+  var edited = copy edits
+  for at, keeps in keeps_entries {
+    if keeps { edited[at].extend(lines[at]) }
+  }
+
+  was = model.file_text(lines)
+  now = model.file_text(edited).upper_ascii().lines().reversed().join("\n")
+  list = [first] + others
+  expected = model.changes(was, now, list)
+  with_tool(() => {
+    write_file("old", was)
+    write_file("new", now)
+    expect run_command("changes old new -", input: list.map(line => line.text).join("\n"))
+      == CommandResult { exit_code: expected.code, stdout: expected.rows, stderr: expected.summary }
+  })
+}

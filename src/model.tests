@@ -181,3 +181,105 @@ pub fn row(postcode: Str, names: [Text], detail: Str) -> Text {
   status = if names.size == 1 { "served" } else { "conflict" }
   "{status}\t{postcode}\t{names.join(", ")}\t{detail}\n"
 }
+
+// All that a row of changes can name in this world, with each place ahead of those inside it. No
+// item tells the postcodes from LS1 1AC to LS1 1ZZ apart, so the first stands for them all.
+const ranges: List<Text> = [
+  "L", "L1", "L1A-B", "L1H-P", "LS", "LS1-2", "LS1 0-9", "LS1 1AA-AC", "LS10-11", "LS11 0-9",
+]
+
+// A postcode from each part of those places that could change by itself.
+fn samples() -> List<Text> {
+  districts = ["L1-2", "L1A-B", "L1H-P", "LS2-3", "LS10"].flat_map(range => members(range))
+  sectors = ["LS1 0", "LS1 2-9", "LS11 0-9"].flat_map(range => members(range))
+  districts.map(district => "{district} 5AA")
+    + sectors.map(sector => "{sector}AA")
+    + members("LS1 1AA-AC")
+}
+
+const all_samples: List<Text> = samples()
+
+fn samples_in(place: Str) -> List<Text> {
+  all_samples.filter(sample => specificity(place, sample) > 0)
+}
+
+// Sorts a list of places by its first one, with LS10 and LS11 after LS2.
+fn order(list: Str) -> Text {
+  list.cut(',').0.cut('-').0.replace("LS10", "LS90").replace("LS11", "LS91")
+}
+
+fn joined(run: [Text]) -> Text {
+  last = run[run.size - 1].replace("1AC", "1ZZ")
+  if last == run[0] { return last }
+  is_long = last == "LS11" or last.size == "LS1 1AA".size
+  "{run[0]}-{last.last_bytes(if is_long { 2 } else { 1 })}"
+}
+
+// The widest whole places that have only these samples, joined into ranges.
+fn widest(wanted: [Text]) -> List<Text> {
+  var left = Set.of(wanted), found = List<Text>()
+  for range in ranges {
+    for run in members(range).split_where(place => not left.has_all(Set.of(samples_in(place)))) {
+      if not run.is_empty() { found.push(joined(run)) }
+      for place in run { left.remove_all(Set.of(samples_in(place))) }
+    }
+  }
+
+  found
+}
+
+fn places_of(changed: [Text]) -> Text {
+  var claimed = copy changed, excepted = List<Text>()
+  for area in ["L", "LS"] {
+    // No item but the area itself names this district.
+    if not changed.has(if area == "L" { "L2 5AA" } else { "LS3 5AA" }) { continue }
+    claimed.extend(samples_in(area))
+    excepted.extend(samples_in(area).filter(sample => not changed.has(sample)))
+  }
+
+  exceptions = widest(excepted).sorted_by(range => order(range)).map(range => "!{range}")
+  (widest(claimed).sorted_by(range => order(range)) + exceptions).join(", ")
+}
+
+// The columns for before and after, if the postcode changed.
+fn way_of(was: Str, now: Str, postcode: Str) -> Text? {
+  sides = [was, now].map(file => servers(file, postcode))
+  keys = sides.map(names => names.map(name => name.lower_ascii()).sorted())
+  if keys[0] == keys[1] { return none }
+  sides.map(names => if names.is_empty() { "-" } else { names.join(", ") }).join("\t")
+}
+
+pub data Changed { rows: Text, summary: Text, code: u8 }
+
+pub fn changes(was: Str, now: Str, list: [Listed]) -> Changed {
+  if list.all(line => line is :blank) {
+    return Changed { rows: "", summary: "lockers: no postcodes to check\n", code: 2 }
+  }
+
+  var by_way = Map<Text, List<Text>>()
+  for sample in all_samples {
+    if way_of(was, now, sample) is some(way) { by_way.get_or_insert(way, []).push(sample) }
+  }
+
+  clear = list.filter(line => not line.postcodes.is_empty() and line is not :either)
+  unclear = list.count(line => line is not :blank) - clear.size
+  listed = Set.of(clear.map(line => "{line.postcodes}")).map(postcode => way_of(was, now, postcode))
+  var rows = "", code: u8 = if unclear > 0 { 1 } else { 0 }
+  spelled = by_way.map((way, changed) => (places_of(changed), way))
+  for (places, way) in spelled.sorted_by(((places, _)) => order(places)) {
+    after = way.cut('\t').1 else panic("no second column")
+    status = if after == "-" { "gap" } else if after.has(',') { "conflict" } else { "served" }
+    if status != "served" { code = 1 }
+    rows.add("{status}\t{places}\t{way}\t{listed.count(found => found == way)}\n")
+  }
+
+  var summary: Text = if rows.is_empty() { "no changes" } else { counted(by_way.size, "change") }
+  summary.add(
+    ": {listed.count(way => way is not none)} of {counted(listed.size, "listed postcode")}"
+  )
+  if unclear > 0 {
+    summary.add("; {counted(unclear, "line")} with no clear postcode")
+  }
+
+  Changed { rows, summary: summary + "\n", code }
+}
