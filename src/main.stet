@@ -25,10 +25,11 @@ data Lookup {
 
 data Transfer {
   territories: cli.File,
-  places: Text,  // what moves, such as "LS4 2" or "LS5-6, LS11 5"
-  to: Text,      // the territory that takes it over
-  new: Bool,     // start a new territory with that name
-  write: Bool,   // save the new file over the old one, instead of printing it
+  places: Text,           // what moves, such as "LS4 2" or "LS5-6, LS11 5"
+  to: Text,               // the territory that takes it over
+  new: Bool,              // start a new territory with that name
+  write: Bool,            // save the new file over the old one, instead of printing it
+  list: cli.FileOrDash?,  // the postcodes or addresses to count, or - for standard input
 }
 
 data Changes {
@@ -42,7 +43,7 @@ Lookup is cli.Cli { territories as "TERRITORIES", list as "LIST" }
 Changes is cli.Cli { was as "OLD", now as "NEW", list as "LIST" }
 
 Transfer is cli.Cli {
-  territories as "TERRITORIES", places as "PLACES", to as "--to NAME"
+  territories as "TERRITORIES", places as "PLACES", to as "--to NAME", list as "--list LIST"
 }
 
 table Exit | code: u8 {
@@ -158,7 +159,7 @@ fn parse_named(typed: Str) -> List<Place> {
   listed.map(entry => entry.place)
 }
 
-data Outcome { text: Text, summary: Text }
+data Outcome { text: Text, summary: Text, files: Comparison }
 
 fn transferred(options: Transfer, named: [Place], contents: [u8]) -> Outcome {
   // From the old text to the new, the places go to the territory that --to names, and no others
@@ -170,6 +171,16 @@ fn transferred(options: Transfer, named: [Place], contents: [u8]) -> Outcome {
       and was.territories.is_prefix_of(now.territories)
       and now.find(unicode.trim(options.to)) is some(receiver)
       and network.is_transfer(was.network, now.network, named, receiver)
+  }
+
+  // What's compared is those two texts, though a territory that --new starts is in both.
+  claim if succeeds {
+    contents.utf8() is some(text)
+      and territories.parse(text) returns was
+      and territories.parse(result.text) returns now
+      and identical(result.files.was.network, was.network)
+      and was.territories.is_prefix_of(result.files.was.territories)
+      and identical(result.files.now, now)
   }
 
   var file = parse_territories(options.territories.text(), contents)
@@ -192,7 +203,13 @@ fn transferred(options: Transfer, named: [Place], contents: [u8]) -> Outcome {
     "new lines for: {file.names(rewrite.changed)}"
   }
 
-  Outcome { text: rewrite.text, summary }
+  now = territories.parse(rewrite.text) catch _ { panic("a transfer's text has been read back") }
+  Outcome { text: rewrite.text, summary, files: Comparison { was: file, now } }
+}
+
+fn Outcome.message(self, list: reports.Listing?) -> Text {
+  report = reports.report_changes(@files, list)
+  "{report.rows}{report.summary}\n{@summary}"
 }
 
 fn transfer(options: Transfer) -> Exit {
@@ -202,20 +219,24 @@ fn transfer(options: Transfer) -> Exit {
   }
 
   named = parse_named(options.places)
+  list = read_listing(options.list)
   path = options.territories.path()
   if options.write {
-    var summary = ""
+    // The closure runs again if the file is edited meanwhile, and its last outcome is what's saved.
+    var latest: Outcome? = none
     io.update(path, contents => {
       outcome = transferred(options, named, contents else fail io.error(path, :missing))
-      summary = outcome.summary
-      outcome.text.into_bytes()
+      bytes = copy outcome.text.bytes
+      latest = outcome
+      bytes
     })
 
-    io.print_error(summary)
+    saved = latest else panic("a file isn't updated without being read")
+    io.print_error(saved.message(list))
   } else {
     outcome = transferred(options, named, io.read(path))
     io.with_stdout(print => print(outcome.text))
-    io.print_error("{outcome.summary} (not saved without --write)")
+    io.print_error("{outcome.message(list)} (not saved without --write)")
   }
 
   :success

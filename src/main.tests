@@ -4,6 +4,7 @@ import server/scenarios {
   write_file,
 }
 
+import sim
 import ./model
 
 const leeds = "Central: LS1-6, LS11 5-9, !LS4 2\nNorth: LS6-8  # since May\n"
@@ -134,19 +135,18 @@ test "a postcode with words after it isn't passed over for another" with scenari
 }
 
 const after_move = "Central: LS1-6, LS11 5-9, !LS4 2-3\nNorth: LS4 3, LS6-8  # since May\n"
+const move_report = "served\tLS4 3\tCentral\tNorth\t-\n1 change\nnew lines for: Central, North"
 
 test "transfer prints the new file, and saves it only with --write" with scenarios {
   with_tool(() => {
-    expect run_command("transfer leeds 'ls4 3' --to north") == CommandResult {
-      stdout: after_move,
-      stderr: "new lines for: Central, North (not saved without --write)\n",
-    }
+    expect run_command("transfer leeds 'ls4 3' --to north")
+      == CommandResult { stdout: after_move, stderr: "{move_report} (not saved without --write)\n" }
 
     expect read_file("leeds") == leeds
 
     saving = "transfer leeds 'LS4 3' --to North --write"
-    expect run_command(saving) == CommandResult { stderr: "new lines for: Central, North\n" }
-    expect run_command(saving) == CommandResult { stderr: "no line needs to change\n" }
+    expect run_command(saving) == CommandResult { stderr: "{move_report}\n" }
+    expect run_command(saving) == CommandResult { stderr: "no changes\nno line needs to change\n" }
     expect read_file("leeds") == after_move
   })
 }
@@ -577,5 +577,87 @@ test "changes matches the model, whatever the order of the lines and the case of
     write_file("new", now)
     expect run_command("changes old new -", input: list.map(line => line.text).join("\n"))
       == CommandResult { exit_code: expected.code, stdout: expected.rows, stderr: expected.summary }
+  })
+}
+
+test "transfer --list counts what moves, and an unclear line doesn't stop it" with scenarios {
+  with_tool(() => {
+    write_file("file", central_north)
+    command = "transfer file 'LS5-6, LS4 3, LS7' --to North"
+    input = "postcode\nLS4 3AA\nLS5 1AA\nLS6 1AA\nLS7 1AA\n"
+    moved = "Central: LS1-4, LS11 5-9, !LS4 2-3\nNorth: LS4 3, LS5-8\n"
+    report = [
+      "served\tLS4 3, LS5\tCentral\tNorth\t2",
+      "served\tLS6\tCentral, North\tNorth\t1",
+      "2 changes: 3 of 4 listed postcodes; 1 line with no clear postcode",
+      "new lines for: Central, North",
+    ].join("\n")
+    expect run_command("{command} --list -", input: input)
+      == CommandResult { stdout: moved, stderr: "{report} (not saved without --write)\n" }
+
+    write_file("list", input)
+    expect run_command("{command} --list list --write") == CommandResult { stderr: "{report}\n" }
+    expect read_file("file") == moved
+  })
+}
+
+test "a list that's empty or can't be read stops a transfer" with scenarios {
+  with_tool(() => {
+    write_file("empty", "\n")
+    for saving in ["", " --write"] {
+      command = "transfer leeds LS --to North{saving} --list"
+      expect run_command("{command} empty") == refused("no postcodes to check")
+      expect run_command("{command} -") == refused("no postcodes to check")
+      expect run_command("{command} x") == refused("x: no such file or folder")
+    }
+
+    expect read_file("leeds") == leeds
+  })
+}
+
+test "a transfer reports what changes finds between its two texts" (
+  lines: model.Lines,
+  item: model.Item,
+  to: model.Name?,
+) with scenarios {
+  with_tool(() => {
+    was = model.file_text(lines)
+    write_file("file", was)
+    moved = run_command("transfer file '{item.text}' --write --to {to?.name else "d --new"}")
+    compared = run_changes(was, read_file("file") else panic("the file is gone"))
+    expect moved.exit_code == 0 and compared.exit_code == 0
+    expect moved.stderr.starts_with(compared.stdout + compared.stderr)
+  })
+}
+
+test "a transfer that can't be saved prints no rows" with scenarios {
+  with_tool(() => {
+    scenarios.main_host().edit_disk(disk => { disk.free_bytes = 0 })
+    expect run_command(Concurrent.give.arguments) == refused("leeds: the disk is full")
+    expect read_file("leeds") == leeds
+  })
+}
+
+test "a transfer's rows are about the text that it replaced, if the file is edited meanwhile"
+    with scenarios {
+  with_tool(() => {
+    var givers = Set<Text>()
+    for operation in 1..=30 {
+      write_file("leeds", "Central: LS1-2\nNorth:\n")
+      (moved, edited) = sim.pause_at_file_operation(
+        operation,
+        1m,
+        () => run_command("{Concurrent.give.arguments} --list list"),
+        _ => write_file("leeds", "East: LS1-2\nNorth:\n"),
+      )
+
+      if operation == 30 { expect edited is none }  // So no operation was left out.
+      giver = if read_file("leeds") == "East: LS2\nNorth: LS1\n" { "East" } else { "Central" }
+      summary = "1 change: 1 of 1 listed postcode\nnew lines for: {giver}, North\n"
+      expect moved == CommandResult { stderr: "served\tLS1\t{giver}\tNorth\t1\n{summary}" }
+      givers.add(giver)
+    }
+
+    expect givers.size == 2
   })
 }
