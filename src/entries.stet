@@ -159,13 +159,17 @@ fn add_to_runs(edit runs: List<Run>, entry: Entry) {
   }
 }
 
+// Sorts the entries of each range next to one another, so LS1A doesn't come between LS1 and LS2.
+fn Entry.range_key(self) -> (Bool, Int, Bool, Int) {
+  is_lettered = @place is :district(district) and district.letter is not none
+  (@sign is :excepted, @place.level(), is_lettered, @place.sort_key())
+}
+
 fn runs_of(listed: [Entry]) -> List<Run> {
   // The ranges leave out no entry, and take in no place that wasn't listed with that sign.
   claim every entry: Entry { result.any(run => run.covers(entry)) == listed.has(entry) }
 
-  // Places that can share a range have the same stem.
-  ordered =
-    listed.sorted_by(entry => (entry.sign is :excepted, stem(entry.place), entry.place.sort_key()))
+  ordered = listed.sorted_by(entry => entry.range_key())
   var runs = List<Run>()
   for done, entry in ordered {
     invariant every other: Entry {

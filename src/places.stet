@@ -226,14 +226,17 @@ pub proof fn step_nears_the_end(place: Place, last: Place) {
   }
 }
 
-// A key that puts LS2 before LS10, and a place just before those inside it.
-pub fn Place.sort_key(self) -> List<u8> {
+// A key that puts LS2 before LS10, and a place just before those inside it. Each part has a byte,
+// which is 0 if the place lacks it. A change may sort millions of places, so this doesn't allocate.
+pub fn Place.sort_key(self) -> Int {
   match self {
-    :area(area) => [area.first, area.second else 0]
-    :district(district) =>
-      Place.area(district.area).sort_key() + [district.number, district.letter else 0]
-    :sector(sector) => Place.district(sector.district).sort_key() + [sector.digit]
-    :unit(postcode) => Place.sector(postcode.sector).sort_key() + [postcode.first, postcode.second]
+    :area(area) => (Int(area.first) << 48) + (Int(area.second else 0) << 40)
+    :district(district) => Place.area(district.area).sort_key()
+      + ((Int(district.number) + 1) << 32)
+      + (Int(district.letter else 0) << 24)
+    :sector(sector) => Place.district(sector.district).sort_key() + ((Int(sector.digit) + 1) << 16)
+    :unit(postcode) =>
+      Place.sector(postcode.sector).sort_key() + (Int(postcode.first) << 8) + postcode.second
   }
 }
 
