@@ -1,9 +1,7 @@
 // Each file has a "|" between its lines, and so does the result between its changes.
 fn changes_of(was: Str, now: Str) -> Text {
-  files = Comparison {
-    was: territories.parse(was.replace("|", "\n")),
-    now: territories.parse(now.replace("|", "\n")),
-  }
+  files =
+    Comparison(territories.parse(was.replace("|", "\n")), territories.parse(now.replace("|", "\n")))
 
   shown = files.changes().map(change => {
     before = files.was.names(Set.of(change.way.before))

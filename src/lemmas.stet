@@ -24,7 +24,7 @@ proof fn lone_claim_wins(network: Network, place: Place, territory: TerritoryId)
 }
 
 // With no entry between a postcode and a place around it, the two have the same servers.
-proof fn served_as_a_whole(network: Network, place: Place, postcode: Postcode) {
+pub proof fn served_as_a_whole(network: Network, place: Place, postcode: Postcode) {
   claim if place.contains(:unit(postcode)) and every who: TerritoryId, at: Place {
     if at != place and place.contains(at) and at.contains(:unit(postcode)) {
       network.sign(who, at) is none

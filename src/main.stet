@@ -76,6 +76,16 @@ fn each_listed<E>(path: Path?, handle: fn(Int, Str) fails E | io.Error) {
 }
 
 fn read_listing(list: cli.FileOrDash?) -> reports.Listing? {
+  // No list is read unless it's named, and one with nothing in it is refused.
+  claim if list is none { io.reader_or_stdin never called }
+  claim if succeeds {
+    if result is some(listing) {
+      listing.postcodes.size + listing.unclear > 0
+    } else {
+      list is none
+    }
+  }
+
   source = try list
   var listing = reports.Listing {}
   each_listed(source.path(), (_, address) => listing.add(address))
@@ -204,7 +214,7 @@ fn transferred(options: Transfer, named: [Place], contents: [u8]) -> Outcome {
   }
 
   now = territories.parse(rewrite.text) catch _ { panic("a transfer's text has been read back") }
-  Outcome { text: rewrite.text, summary, files: Comparison { was: file, now } }
+  Outcome { text: rewrite.text, summary, files: Comparison(file, now) }
 }
 
 fn Outcome.message(self, list: reports.Listing?) -> Text {
@@ -244,10 +254,14 @@ fn transfer(options: Transfer) -> Exit {
 
 fn changes(options: Changes) -> Exit {
   claim never uses files except [files.read]
+  claim if succeeds {
+    last reports.report_changes(_, _) returned report
+      and result == if report.is_clean { Exit.success } else { Exit.findings }
+  }
 
   was = parse_territories(options.was.text(), io.read(options.was.path()))
   now = parse_territories(options.now.text(), io.read(options.now.path()))
-  report = reports.report_changes(Comparison { was, now }, read_listing(options.list))
+  report = reports.report_changes(Comparison(was, now), read_listing(options.list))
   io.with_stdout(print => print(report.rows))
   io.print_error(report.summary)
   if report.is_clean { :success } else { :findings }

@@ -107,7 +107,11 @@ pub fn Network.servers(self, place: Place) -> Set<TerritoryId> {
 }
 
 // Each place that some territory has an entry for.
-pub fn Network.named_places(self) -> List<Place> { @signs.keys() }
+pub fn Network.named_places(self) -> List<Place> {
+  claim every who: TerritoryId, place: Place { result.has(place) or @sign(who, place) is none }
+
+  @signs.keys()
+}
 
 pub fn Network.entries_by_territory(self) -> Map<TerritoryId, Set<Entry>> {
   var lists = Map<TerritoryId, Set<Entry>>()

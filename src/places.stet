@@ -47,6 +47,28 @@ pub fn Place.widened(self, level: Level) -> Place {
 // A place contains itself.
 pub fn Place.contains(self, other: Place) -> Bool { other.widened(@level()) == self }
 
+pub spec fn Postcode.is_in(self, listed: [Place]) -> Bool {
+  listed.any(place => place.contains(:unit(self)))
+}
+
+spec fn Place.first_postcode(self) -> Postcode {
+  sector = match self {
+    :area(area) => Sector { district: District { area, number: 0, letter: none }, digit: 0 }
+    :district(district) => Sector { district, digit: 0 }
+    :sector(own) => own
+    :unit(postcode) => return postcode
+  }
+
+  Postcode { sector, first: 'A', second: 'A' }
+}
+
+pub proof fn no_place_is_empty(listed: [Place]) {
+  require not listed.is_empty()
+  claim any postcode: Postcode { postcode.is_in(listed) }
+
+  prove listed[0].first_postcode().is_in(listed)
+}
+
 // A place has a postcode just when all of its parts are that postcode's.
 pub proof fn only_whole_parts_match(place: Place, postcode: Postcode) {
   claim place.contains(:unit(postcode)) == match place {
@@ -80,6 +102,10 @@ fn Sector.postcodes(self) -> List<Place> {
 }
 
 fn District.sectors(self) -> List<Place> {
+  claim every place: Place {
+    result.has(place) == (place is :sector(sector) and sector.district == self)
+  }
+
   var found = List<Place>()
   for digit in u8(0)..10 { found.push(:sector(Sector { district: self, digit })) }
 
@@ -87,13 +113,32 @@ fn District.sectors(self) -> List<Place> {
 }
 
 fn Area.districts(self) -> List<Place> {
+  claim every place: Place {
+    result.has(place) == (place is :district(district) and district.area == self)
+  }
+
   var found = List<Place>()
   for number in u8(0)..100 {
+    invariant every place: Place {
+      found.has(place)
+        == (place is :district(district)
+          and district.area == self
+          and district.letter is none
+          and district.number < number)
+    }
+
     found.push(:district(District { area: self, number, letter: none }))
   }
 
   for number in u8(0)..10 {
     for byte in u8('A')..'Z' + 1 {
+      invariant every place: Place {
+        found.has(place)
+          == (place is :district(district)
+            and district.area == self
+            and if district.letter is some(letter) { (district.number, letter) < (number, byte) })
+      }
+
       if DistrictLetter.of(byte) is some(letter) {
         found.push(:district(District { area: self, number, letter }))
       }
@@ -105,6 +150,18 @@ fn Area.districts(self) -> List<Place> {
 
 // Every possible place that's inside this one, and just one level narrower.
 pub fn Place.children(self) -> List<Place> {
+  claim every place: Place {
+    result.has(place) == (@contains(place) and place.level() == @level() + 1)
+  }
+
+  claim every postcode: Postcode {
+    postcode.is_in(result) == (self is not :unit(_) and @contains(:unit(postcode)))
+  } by {
+    prove if self is not :unit(_) and @contains(:unit(postcode)) {
+      result.has(Place.unit(postcode).widened(@level() + 1))
+    }
+  }
+
   match self {
     :area(area) => area.districts()
     :district(district) => district.sectors()

@@ -173,6 +173,13 @@ fn unclear_note(lines: Int) -> Text {
 pub data Listing { postcodes: Set<Postcode> = Set(), unclear: Size = 0 }
 
 pub fn Listing.add(edit self, address: Str) {
+  spec found = addresses.readings(address)
+  claim every postcode: Postcode {
+    @postcodes.has(postcode) == ((old @postcodes).has(postcode) or found == [postcode])
+  }
+
+  claim @unclear == old @unclear + if found.size == 1 { 0 } else { 1 }
+
   if addresses.readings(address) is [postcode] { @postcodes.add(postcode) } else { @unclear += 1 }
 }
 
@@ -180,9 +187,31 @@ pub fn Listing.add(edit self, address: Str) {
 data ChangeRow { change: Change, listed: Int? }
 
 fn change_rows(files: Comparison, list: Listing?) -> List<ChangeRow> {
+  // Each change has a row, which counts just the different listed postcodes in its places.
+  claim result.map(row => row.change) == files.changes()
+  claim every row in result {
+    if list is some(listing) {
+      row.listed is some(count)
+        and count == listing.postcodes.keys().count(postcode => row.change.has(postcode))
+    } else {
+      row.listed is none
+    }
+  }
+
   changes = files.changes()
   listing = list else return changes.map(change => ChangeRow { change, listed: none })
-  counts = files.tally(listing.postcodes)
+  postcodes = listing.postcodes.keys()
+  counts = files.tally(postcodes)
+  prove every change in changes {
+    (counts.get(change.way) else 0) == postcodes.count(postcode => change.has(postcode))
+  } by {
+    count_same(
+      postcodes,
+      postcode => files.went(:unit(postcode), change.way),
+      postcode => change.has(postcode),
+    )
+  }
+
   changes.map(change => ChangeRow { change, listed: counts.get(change.way) else 0 })
 }
 
@@ -212,7 +241,36 @@ fn change_summary(rows: [ChangeRow], list: Listing?) -> Text {
 pub data ChangeReport { rows: Text, summary: Text, is_clean: Bool }
 
 pub fn report_changes(files: Comparison, list: Listing?) -> ChangeReport {
+  // An edit passes just when each postcode that it changed has one server, and no line is unclear.
+  claim result.is_clean
+    == ((list?.unclear else 0) == 0 and every postcode: Postcode {
+      if files.has_changed(postcode) { has_one_server(files.now, postcode) }
+    })
+
   rows = change_rows(files, list)
+  prove every row in rows {
+    every postcode: Postcode {
+      row.change.has(postcode)
+        == (files.has_changed(postcode) and files.went(:unit(postcode), row.change.way))
+    }
+  }
+
+  prove every row in rows {
+    any postcode: Postcode { row.change.has(postcode) }
+  }
+
+  prove every postcode: Postcode {
+    if files.has_changed(postcode) { rows.any(row => row.change.has(postcode)) }
+  }
+
+  prove every postcode: Postcode, way: comparison.Way {
+    if files.went(:unit(postcode), way) {
+      (way.after.size == 1) == has_one_server(files.now, postcode)
+    }
+  } by {
+    comparison.one_id_is_one_server(files, :unit(postcode), way)
+  }
+
   is_unclear = list is some(listing) and listing.unclear > 0
   ChangeReport {
     rows: rows.map(row => row.line(files)).join(""),
