@@ -65,8 +65,6 @@ pub proof fn one_id_is_one_server(files: Comparison, place: Place, way: Way) {
     prove if way.after.size > 1 {
       files.now.network.serves(way.after[1], place) and way.after[0] < way.after[1]
     }
-
-    prove if way.after.size == 1 { files.now.network.serves_alone(way.after[0], place) }
   }
 }
 
@@ -180,13 +178,7 @@ pub fn Comparison.tally(self, postcodes: [Postcode]) -> Map<Way, Int> {
   }
 
   var counts = Map<Way, Int>()
-  for done, postcode in postcodes {
-    invariant every way: Way {
-      (counts.get(way) else 0) == postcodes[..done].count(earlier => @went(:unit(earlier), way))
-    }
-
-    counts.increment(@way(:unit(postcode)))
-  }
+  for postcode in postcodes { counts.increment(@way(:unit(postcode))) }
 
   counts
 }

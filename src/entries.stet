@@ -48,9 +48,8 @@ fn places_between(first: Place, last: Place) -> List<Place>? {
     invariant rises(first, place) and is_range(members, first, place)
     invariant rises(first, last) == rises(place, last)
 
-    // These are why a step keeps each of the two invariants.
-    proof places.step_adds_one_place(first, place)
-    proof places.step_nears_the_end(place, last)
+    proof places.step_adds_one_place(first, place)  // This is why a step keeps the first invariant,
+    proof places.step_nears_the_end(place, last)    // and this the second.
     place = try place.successor()
     members.push(place)
   }

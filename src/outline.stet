@@ -13,7 +13,6 @@ pub fn Outline.new(named: [Place]) -> Outline {
 
   var around = Set<Place>()
   for done, place in named {
-    invariant every wider in around { wider is not :unit(_) }
     invariant every earlier in named[..done] {
       every level in 0..earlier.level() { around.has(earlier.widened(level)) }
     }

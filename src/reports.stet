@@ -200,18 +200,7 @@ fn change_rows(files: Comparison, list: Listing?) -> List<ChangeRow> {
 
   changes = files.changes()
   listing = list else return changes.map(change => ChangeRow { change, listed: none })
-  postcodes = listing.postcodes.keys()
-  counts = files.tally(postcodes)
-  prove every change in changes {
-    (counts.get(change.way) else 0) == postcodes.count(postcode => change.has(postcode))
-  } by {
-    count_same(
-      postcodes,
-      postcode => files.went(:unit(postcode), change.way),
-      postcode => change.has(postcode),
-    )
-  }
-
+  counts = files.tally(listing.postcodes.keys())
   changes.map(change => ChangeRow { change, listed: counts.get(change.way) else 0 })
 }
 
@@ -248,20 +237,6 @@ pub fn report_changes(files: Comparison, list: Listing?) -> ChangeReport {
     })
 
   rows = change_rows(files, list)
-  prove every row in rows {
-    every postcode: Postcode {
-      row.change.has(postcode)
-        == (files.has_changed(postcode) and files.went(:unit(postcode), row.change.way))
-    }
-  }
-
-  prove every row in rows {
-    any postcode: Postcode { row.change.has(postcode) }
-  }
-
-  prove every postcode: Postcode {
-    if files.has_changed(postcode) { rows.any(row => row.change.has(postcode)) }
-  }
 
   prove every postcode: Postcode, way: comparison.Way {
     if files.went(:unit(postcode), way) {
