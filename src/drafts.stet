@@ -36,7 +36,8 @@ spec fn Comparison.is_sound(self, way: Way, spelled: [Entry]) -> Bool {
   }
 }
 
-// Spells out `whole`, which is all of an area that changed in this way.
+// Spells out `whole`, which is all of an area that changed in this way. If the whole-area entries
+// alone would make that change, it's written as the area with exceptions.
 fn Comparison.entries_in(self, area: Place, way: Way, whole: Places) -> List<Entry> {
   proved require area is :area(_) and every postcode: Postcode {
     postcode.is_in(whole) == (area.contains(:unit(postcode)) and @went(:unit(postcode), way))
@@ -85,7 +86,7 @@ spec fn Comparison.is_found(self, postcode: Postcode, drafts: Drafts) -> Bool {
 }
 
 fn Comparison.add_area(self, edit drafts: Drafts, area: Place, named: Outline) {
-  proved require area is :area(_) and @has_only(named) and @are_sound(drafts)
+  proved require area is :area(_) and @is_outlined_by(named) and @are_sound(drafts)
   claim @are_sound(drafts)
   claim every postcode: Postcode {
     if @is_found(postcode, old drafts)

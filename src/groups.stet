@@ -39,7 +39,7 @@ spec fn Comparison.goes_with(self, postcode: Postcode, place: Place) -> Bool {
   every way: Way { @went(:unit(postcode), way) == @went(place, way) }
 }
 
-spec fn Comparison.has_only(self, named: Outline) -> Bool {
+spec fn Comparison.is_outlined_by(self, named: Outline) -> Bool {
   every who: TerritoryId, place: Place {
     named.named.has(place)
       or (@was.network.sign(who, place) is none and @now.network.sign(who, place) is none)
@@ -48,7 +48,7 @@ spec fn Comparison.has_only(self, named: Outline) -> Bool {
 
 // With nothing named on the way down to it, a postcode goes the way of the place around it.
 proof fn goes_with_its_place(files: Comparison, named: Outline, place: Place, postcode: Postcode) {
-  require files.has_only(named)
+  require files.is_outlined_by(named)
   claim if place.contains(:unit(postcode)) and named.omits(postcode, place.level() + 1) {
     files.goes_with(postcode, place)
   }
@@ -59,7 +59,7 @@ proof fn goes_with_its_place(files: Comparison, named: Outline, place: Place, po
 
 // Divides a place into the widest places whose postcodes all went one way, changed or not.
 fn Comparison.divide(self, place: Place, named: Outline) -> Groups {
-  proved require @has_only(named)
+  proved require @is_outlined_by(named)
   claim every postcode: Postcode, way: Way {
     is_grouped(postcode, way, result)
       == (place.contains(:unit(postcode)) and @went(:unit(postcode), way))
@@ -97,6 +97,7 @@ fn Comparison.divide(self, place: Place, named: Outline) -> Groups {
     add_groups(edit groups, @divide(part, named))
   }
 
+  // If all of its parts went one way, the place stands for them.
   if groups.size == 1 {
     prove every postcode: Postcode {
       if place.contains(:unit(postcode)) { @went(:unit(postcode), groups.key_at(0)) }

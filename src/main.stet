@@ -29,7 +29,7 @@ data Transfer {
   to: Text,               // the territory that takes it over
   new: Bool,              // start a new territory with that name
   write: Bool,            // save the new file over the old one, instead of printing it
-  list: cli.FileOrDash?,  // the postcodes or addresses to count, or - for standard input
+  list: cli.FileOrDash?,  // the postcodes or addresses to count
 }
 
 data Changes {
