@@ -1,7 +1,7 @@
 # lockers
 
 Works out which parcel locker territory serves each British address, reports conflicts and gaps,
-and rewrites the territories when a district or a sector changes hands.
+rewrites the territories when a district or a sector changes hands, and shows who lost what to whom.
 
 Build it with `stet release -o out/lockers`, and put out/ on your PATH.
 
@@ -67,11 +67,36 @@ it over the old one instead, and `--new` starts a new territory.
     # Leeds
     Central: LS1-4, LS11 5-9, !LS4 2-3
     North:   LS4 3, LS5-8
+    served	LS4 3, LS5	Central	North	-
+    served	LS6	Central, North	North	-
+    2 changes
     new lines for: Central, North (not saved without --write)
 
+The last four lines go to standard error. They start with what `changes` would say of the two texts,
+and `--list LIST` fills in the counts. With `--write`, they're printed once the file is saved.
+
+**changes** compares two territory files over every possible postcode, and prints a row for each
+way that some changed hands. Tabs separate the status afterwards, the places, who served them, who
+serves them, and how many different postcodes of a list are in them. The list is optional, and is
+read as check reads it, but from standard input only if it's given as `-`.
+
+    $ printf 'Central: LS1-5, !LS4 2\nNorth: LS5-8\n' > edited.txt
+    $ printf 'LS1 4AP\nLS5 1AA\nLS11 5AB\n' | lockers changes leeds.txt edited.txt -
+    conflict	LS5	Central	Central, North	1
+    served	LS6	Central, North	North	0
+    gap	LS11 5-9	Central	-	1
+    3 changes: 2 of 3 listed postcodes
+
+Territories are matched by name, whatever its case, so moving a line that has no name is a change.
+The places are the widest whole ones that changed that way, as in `LS4 0-1, LS4 3-9`. But if the
+files' whole-area entries alone would make that change, they're the area and its exceptions, as in
+`LS, !LS1-3`. Rows are in the order of their first places.
+
 Summaries go to standard error. The exit code is 1 if assign or check met anything that isn't
-`served`, and 2 for a bad argument or a file that can't be used. It's 2 as well if check's list is
-empty or has only blank lines, while assign exits with 0 for such a list.
+`served`, or if changes printed a `conflict` or a `gap`, or met an unclear line in its list. It's 2
+for a bad argument or a file that can't be used. It's 2 as well for a list that's empty or has only
+blank lines, except in assign, which exits with 0. Unclear lines don't stop a transfer, or change
+its exit code.
 
 ## How sure it is
 
@@ -100,12 +125,20 @@ empty or has only blank lines, while assign exits with 0 for such a list.
   postcodes with each status, and of the unclear lines. That each line of the list is looked up, and
   the wording and printing of the rows and the summary, are only tested.
 - **The exit code** of an assign or a check that finishes is 0 if all that it looked up was served,
-  and otherwise 1. A command that stops with an error exits with 2, and check never finishes
-  without looking up a line.
+  and otherwise 1. For changes, it's 0 just when each postcode that changed now has one territory,
+  and no line was counted as unclear. A command that stops with an error exits with 2, and check
+  never finishes without looking up a line.
 - **Transfers.** After a transfer and its compaction, the postcodes named are served by the new
   territory alone. Every other postcode has the same territories as before, even in a gap or a
   conflict. That's about the entries, and their text is checked as below. Only `transfer --write`
   changes a file.
+- **Changes.** Every possible postcode that changed is in the places of exactly one row, which has
+  the territories that assign would find before and after. No other postcode is in any row, and no
+  row is empty. A row's count is exactly the different listed postcodes in its places, and an
+  unclear line adds to none. That's about a row's entries and territories, before they're text.
+  Only tested are that the places are the widest, the order and wording of the rows and the summary,
+  that each line of the list is read, and that the texts compared are the two that were named, or
+  that a transfer replaced and saved.
 
 **Checked on every transfer,** before anything is printed or saved: the new text reads back as those
 proved entries, under the same names and on the same lines. If it didn't, the program would stop.
