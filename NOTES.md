@@ -1,7 +1,10 @@
 # Notes
 
 ## Open questions
-None.
+- Is it right that `--drop-empty` writes a name on each nameless line below one that it removes? Such
+  a line is called by its number, so moving up would turn `line 3` into `line 2`, and its postcodes
+  would change territory, against rule 5. For now `LS9` becomes `line 3: LS9`, and is listed among
+  the new lines. The other ways to keep rule 5 are to leave the emptied line, or to refuse.
 
 ## Rules that must always hold
 1. LS1 never matches LS10, nor any other place whose text merely starts alike.
@@ -23,6 +26,8 @@ None.
     and after as assign would. No other postcode is in any row.
 15. A row's count is exactly the different listed postcodes in its places.
 16. `changes` never writes a file.
+17. A territory is removed only if I gave `--drop-empty` and this transfer emptied its line.
+18. Every territory that's removed is named in the message.
 
 ## Other rules
 - A sector needs its space: `LS11` is a district, `LS1 1` is a sector, and `LS115` is refused.
@@ -48,8 +53,11 @@ None.
   UTF-8 become U+FFFD. A territory file has to be UTF-8.
 - The first mistake in a territory file stops any command. A stray comma is one, and so is a name
   used twice, whatever its case. A name can't have a colon, a comma, a # or a control character.
-- A transfer can't have exceptions. It rewrites only the lines whose entries change, and keeps their
-  comments. A territory that loses everything keeps an empty line.
+- A transfer can't have exceptions. It rewrites only the lines whose entries change, or that need a
+  name before they move up, and keeps their comments. A territory that loses everything keeps an
+  empty line, unless `--drop-empty` is given.
+- `--drop-empty` goes by the line that would have been written. So when LS1 moves, `A: LS1, !M1`
+  goes, but `B: !LS1` isn't rewritten, and stays. A byte order mark stays if the first line goes.
 - A new line has claims and then exceptions, in order, joined into ranges, and without exceptions
   that have no wider claim. It's compact, but not always the shortest possible: the giver's line
   shows what it lost, though the receiver's narrower entry would win anyway.
