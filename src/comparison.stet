@@ -19,7 +19,7 @@ pub type Comparison {
 pub fn Comparison.new(take was: TerritoryFile, take now: TerritoryFile) -> Comparison {
   claim identical(result.was, was) and identical(result.now, now)
 
-  namesakes = was.territories.map(territory => now.find(territory.name))
+  namesakes = was.namesakes_in(now)
   Comparison { was, now, namesakes }
 }
 

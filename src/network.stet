@@ -113,6 +113,13 @@ pub fn Network.named_places(self) -> List<Place> {
   @signs.keys()
 }
 
+// Whether the other network has each of these entries. `ids` gives each territory's id over there.
+pub fn Network.is_within(self, other: Network, ids: [TerritoryId?]) -> Bool {
+  @signs.all((place, signs) => signs.all((territory, sign) => {
+    ids[territory] is some(id) and other.sign(id, place) == sign
+  }))
+}
+
 pub fn Network.entries_by_territory(self) -> Map<TerritoryId, Set<Entry>> {
   var lists = Map<TerritoryId, Set<Entry>>()
   for place, signs in @signs {

@@ -84,3 +84,13 @@ test "merging sectors doesn't swallow a rival's postcode, or a gap" {
   expect after_transfer("LS4 0-8 | LS4 1AB", "LS4 9", 0) == network_of("LS4 0-9 | LS4 1AB")
   expect after_transfer("LS4 0-8, !LS4 1AB", "LS4 9", 0) == network_of("LS4 0-9, !LS4 1AB")
 }
+
+test "one network's entries are found in another under other ids" {
+  network = network_of("LS1 | | LS2, !LS2 1")
+  ids: List<TerritoryId?> = [1, none, 0]
+  expect network.is_within(network_of("LS2, !LS2 1, M | LS1"), ids)
+
+  wrong = each("LS2 | LS1", "LS2, LS2 1 | LS1", "LS1 | LS2, !LS2 1", "LS1 | | LS2, !LS2 1")
+  expect not network.is_within(network_of(wrong), ids)
+  expect not network.is_within(network, [0, 1, none])
+}

@@ -135,6 +135,11 @@ fn TerritoryFile.register(edit self, name: Str, line_number: Int) -> TerritoryId
 // Names are matched without regard to case.
 pub fn TerritoryFile.find(self, name: Str) -> TerritoryId? { @by_name.get(unicode.name_key(name)) }
 
+// For each territory, the one with its name in the other file.
+pub fn TerritoryFile.namesakes_in(self, other: TerritoryFile) -> List<TerritoryId?> {
+  @territories.map(territory => other.find(territory.name))
+}
+
 // Lists the territories in the order of their lines.
 pub fn TerritoryFile.names(self, territories: Set<TerritoryId>) -> Text {
   territories.keys().sorted().map(territory => @territories[territory].name).join(", ")
@@ -197,8 +202,9 @@ fn TerritoryFile.reads_back(self, text: Str, wanted: Network) -> Bool {
 
   file = parse(text) catch _ { return false }
   compacted = file.network.without_idle_exceptions()
-  proof network.equal_networks_agree(compacted, wanted)
-  file.territories == @territories and compacted == wanted
+  file.territories == @territories
+    and compacted.is_within(wanted, file.namesakes_in(self))
+    and wanted.is_within(compacted, @namesakes_in(file))
 }
 
 // Returns the file as it should read once the named places belong to `to`.
