@@ -173,27 +173,63 @@ fn with_list(typed: Str, name: Str, list: Str) -> Text {
   if padded.is_empty() { "{label} {list}{tail}" } else { "{label}{padding}{list}{tail}" }
 }
 
-pub data Rewrite { text: Text, changed: Set<TerritoryId> }
+fn has_name(typed: Str) -> Bool { split_line(typed) is some(line) and line.label is not none }
 
-// Writes new lines for just the territories whose entries differ in `wanted`.
-fn TerritoryFile.rewritten(self, wanted: Network) -> Rewrite {
+// Puts a name on a line that has none, and keeps all that was typed.
+fn with_name(typed: Str, name: Str) -> Text {
+  (indent, rest) = unicode.split_prefix_where(typed, char => char.is_space())
+  "{indent}{name}: {rest}"
+}
+
+// `changed` has the territories with new lines, and `removed` those with none, by their old ids.
+pub data Rewrite { text: Text, changed: Set<TerritoryId>, removed: Set<TerritoryId> }
+
+// Writes new lines for the territories whose entries differ in `wanted`. With `drop_empty`, it
+// removes those that would have no entries.
+fn TerritoryFile.rewritten(self, wanted: Network, drop_empty: Bool) -> Rewrite {
   before = @network.without_idle_exceptions().entries_by_territory()
   after = wanted.entries_by_territory()
   body = @text.trim_prefix(byte_order_mark)
-  var lines: List<Text> = body.split('\n').map(line => "{line}"), changed = Set<TerritoryId>()
+  var lines: List<Text> = body.split_inclusive('\n').map(line => "{line}")
+  var changed = Set<TerritoryId>(), removed = Set<TerritoryId>()
   for id, territory in @territories {
-    if before.get(id) == after.get(id) { continue }
-    list = if after.get(id) is some(listed) { entries.format_entries(listed.keys()) } else { "" }
-    index = territory.line_number - 1
-    lines[index] = with_list(lines[index], territory.name, list)
-    changed.add(id)
+    edit line = lines[territory.line_number - 1]
+    if before.get(id) != after.get(id) {
+      if drop_empty and not after.has(id) {
+        line.clear()
+        removed.add(id)
+        continue
+      }
+
+      list = if after.get(id) is some(listed) { entries.format_entries(listed.keys()) } else { "" }
+      line = with_list(line, territory.name, list)
+      changed.add(id)
+    }
+
+    // A line with no name is called by its number, so it would move up as some other territory.
+    if not removed.is_empty() and not has_name(line) {
+      line = with_name(line, territory.name)
+      changed.add(id)
+    }
   }
 
-  Rewrite { text: @text[..@text.size - body.size] + lines.join("\n"), changed }
+  Rewrite { text: @text[..@text.size - body.size] + lines.join(""), changed, removed }
 }
 
-// Whether the text has this file's territories, on the same lines, with the entries in `wanted`.
-fn TerritoryFile.reads_back(self, text: Str, wanted: Network) -> Bool {
+// The other territories, with the line numbers that they have once these are removed.
+fn TerritoryFile.remaining(self, removed: Set<TerritoryId>) -> List<Territory> {
+  var left = List<Territory>()
+  for id, territory in @territories {
+    if removed.has(id) { continue }
+    removed_above = id - left.size
+    left.push(Territory { ..territory, line_number: territory.line_number - removed_above })
+  }
+
+  left
+}
+
+// Whether the text has the remaining territories, on their lines, with the entries in `wanted`.
+fn TerritoryFile.reads_back(self, text: Str, wanted: Network, removed: Set<TerritoryId>) -> Bool {
   claim if result {
     parse(text) returns file
       and file.territories == @territories
@@ -202,13 +238,18 @@ fn TerritoryFile.reads_back(self, text: Str, wanted: Network) -> Bool {
 
   file = parse(text) catch _ { return false }
   compacted = file.network.without_idle_exceptions()
-  file.territories == @territories
+  file.territories == @remaining(removed)
     and compacted.is_within(wanted, file.namesakes_in(self))
     and wanted.is_within(compacted, @namesakes_in(file))
 }
 
 // Returns the file as it should read once the named places belong to `to`.
-pub fn TerritoryFile.transfer(self, named: [Place], to: TerritoryId) -> Rewrite {
+pub fn TerritoryFile.transfer(
+  self,
+  named: [Place],
+  to: TerritoryId,
+  drop_empty: Bool = false,
+) -> Rewrite {
   require to < @territories.size
   claim parse(result.text) returns file
     and file.territories == @territories
@@ -216,10 +257,10 @@ pub fn TerritoryFile.transfer(self, named: [Place], to: TerritoryId) -> Rewrite 
 
   var wanted = copy @network
   wanted.transfer(named, to)
-  rewrite = @rewritten(wanted)
+  rewrite = @rewritten(wanted, drop_empty)
 
   // Writing the text isn't proved, so it's checked before anyone can save it.
-  if not @reads_back(rewrite.text, wanted) {
+  if not @reads_back(rewrite.text, wanted, rewrite.removed) {
     panic("the rewritten lines don't say what they should")
   }
 

@@ -52,10 +52,10 @@ test "a stray line break at either end of a line is only a space" {
   expect served_by(moved(text, "LS1", "B"), "LS1 1AA") == "B"
 }
 
-fn moved(text: Str, named: Str, to: Str) -> Text {
+fn moved(text: Str, named: Str, to: Str, drop_empty: Bool = false) -> Text {
   var file = parse(text)
   receiver = file.find(to) else file.add_empty(to) else panic("not a name")
-  file.transfer(entries.parse_entries(named).map(entry => entry.place), receiver).text
+  file.transfer(entries.parse_entries(named).map(entry => entry.place), receiver, drop_empty).text
 }
 
 test "a district splits one range and joins another" {
@@ -91,6 +91,35 @@ test "a territory that loses everything keeps its line" {
   expect moved("A: LS1 # x\nLS2\nLS3", "LS1-2", "line 3") == "A: # x\nline 2:\nLS1-3"
 }
 
+fn dropped(text: Str, named: Str, to: Str) -> Text { moved(text, named, to, drop_empty: true) }
+
+test "a dropped line takes its comment and its line ending, and nothing else" {
+  expect dropped("# A\n\nA: LS1 # x\r\n \n# B\nB:\n", "LS1", "B") == "# A\n\n \n# B\nB: LS1\n"
+  expect dropped("\u{feff}A: LS1\nB:", "LS1", "B") == "\u{feff}B: LS1"
+  expect dropped("B:\r\nA: LS1\r\nC: LS2 # x", "LS", "B") == "B: LS\r\n"
+  expect dropped("A: LS1", "LS1", "B") == "B: LS1\n"
+}
+
+test "only a line that would be rewritten with no entries is dropped" {
+  expect dropped("A: LS1, !M1\nB:\n", "LS1", "B") == "B: LS1\n"
+  expect dropped("A: LS4\nB: LS4 0-8\n", "LS4 9", "B") == "B: LS4\n"
+
+  kept = each("A:", "A: # soon", "A: !LS1", "A: LS1, !LS1")
+  expect dropped("{kept}\nB:\nC: LS1\n", "LS1", "B") == "{kept}\nB: LS1\n"
+
+  // A now serves nothing, since B's sectors are more specific.
+  expect dropped("A: LS1-2\nB: LS2 0-9\n", "LS1", "B") == "A: LS2\nB: LS1, LS2 0-9\n"
+}
+
+test "a line with no name keeps the one that it's called by when it moves up" {
+  expect dropped("M1\nLS1\n  m3,m2 # a: b\r\nLS2\n", "LS1", "line 4")
+    == "M1\n  line 3: m3,m2 # a: b\r\nline 4: LS1-2\n"
+  expect dropped("A: LS1\n\rM1\n!M2", "LS1", "B") == "\rline 2: M1\nline 3: !M2\nB: LS1\n"
+
+  // Without its name, the last line would be a second "line 2", and the file would be refused.
+  expect dropped("A: LS1\nline 2:\nM1\n", "LS1", "line 2") == "line 2: LS1\nline 3: M1\n"
+}
+
 test "a new territory goes on a new last line" {
   expect moved("", "LS1", "B") == "B: LS1\n"
   expect moved("A: LS1-2\r\n# end", "LS1", "B") == "A: LS2\r\n# end\r\nB: LS1\r\n"
@@ -114,7 +143,7 @@ test "a damaged file is refused, or else can be rewritten" (position: u8, byte: 
 
 test "the check on a transfer's text notices a wrong entry, name or line" {
   file = parse("A: LS1-2, !LS1 1\nB: LS3\nC:\n")
-  expect file.reads_back("A: LS2, !LS1 1, LS1, !M1 # x\nB: ls3\nC:", file.network)
+  expect file.reads_back("A: LS2, !LS1 1, LS1, !M1 # x\nB: ls3\nC:", file.network, Set())
 
   wrong = each(
     "A: LS1-2\nB: LS3\nC:\n",
@@ -125,7 +154,16 @@ test "the check on a transfer's text notices a wrong entry, name or line" {
     "A: LS1-2, !LS1 1\nB: LS3\n",
     "A: LS1-2, !LS1 1\nB: LS3,\nC:\n",
   )
-  expect not file.reads_back(wrong, file.network)
+  expect not file.reads_back(wrong, file.network, Set())
+}
+
+test "the check on a transfer's text notices a wrong removal, or a line that lost its name" {
+  file = parse("A:\nB:\nLS1\n")
+  expect file.reads_back("B:\nline 3: LS1\n", file.network, Set.of([0]))
+
+  wrong = each("A:\nB:\nLS1\n", "A:\nline 3: LS1\n", "line 3: LS1\n", "B:\nLS1\n", "\nB:\nLS1\n")
+  expect not file.reads_back(wrong, file.network, Set.of([0]))
+  expect not file.reads_back("A:\nB:\n", file.network, Set.of([2]))
 }
 
 table Padding | text: Str {
