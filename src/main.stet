@@ -28,6 +28,7 @@ data Transfer {
   places: Text,           // what moves, such as "LS4 2" or "LS5-6, LS11 5"
   to: Text,               // the territory that takes it over
   new: Bool,              // start a new territory with that name
+  drop_empty: Bool,       // remove the lines that this transfer leaves with no entries
   write: Bool,            // save the new file over the old one, instead of printing it
   list: cli.FileOrDash?,  // the postcodes or addresses to count
 }
@@ -206,13 +207,8 @@ fn transferred(options: Transfer, named: [Place], contents: [u8]) -> Outcome {
     }
   }
 
-  rewrite = file.transfer(named, to)
-  summary: Text = if rewrite.changed.is_empty() {
-    "no line needs to change"
-  } else {
-    "new lines for: {file.names(rewrite.changed)}"
-  }
-
+  rewrite = file.transfer(named, to, options.drop_empty)
+  summary = reports.rewrite_summary(file, rewrite)
   now = territories.parse(rewrite.text) catch _ { panic("a transfer's text has been read back") }
   Outcome { text: rewrite.text, summary, files: Comparison(file, now) }
 }

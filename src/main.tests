@@ -661,3 +661,130 @@ test "a transfer's rows are about the text that it replaced, if the file is edit
     expect givers.size == 2
   })
 }
+
+const not_saved = " (not saved without --write)"
+
+// Runs a transfer with --drop-empty, and expects it to print, and then save, the same new file.
+fn expect_drop(was: Str, arguments: Str, now: Str, messages: [Str]) {
+  write_file("file", was)
+  command = "transfer file {arguments} --drop-empty"
+  report = messages.join("\n")
+  expect run_command(command) == CommandResult { stdout: now, stderr: "{report}{not_saved}\n" }
+  expect read_file("file") == was
+  expect run_command("{command} --write") == CommandResult { stderr: "{report}\n" }
+  expect read_file("file") == now
+}
+
+test "--drop-empty removes the lines that the transfer empties, and names them" with scenarios {
+  with_tool(() => {
+    was = """
+      # Leeds
+      Central: LS1-6, !LS4 2  # closes in May
+      North:   LS7-8  # Moortown
+
+      # the ring road
+      Outer: LS, !LS29
+      Spare:
+      Bradford: BD1-15, LS28
+
+      """
+    now = "# Leeds\nNorth:   LS  # Moortown\n\n# the ring road\nSpare:\nBradford: BD1-15\n"
+    expect_drop(was, "LS --to North", now, [
+      "served\tLS, !LS1-3, !LS4 0-1, !LS4 3-9, !LS5-8, !LS28-29\tOuter\tNorth\t-",
+      "served\tLS1-3, LS4 0-1, LS4 3-9, LS5-6\tCentral\tNorth\t-",
+      "served\tLS28\tBradford\tNorth\t-",
+      "served\tLS29\t-\tNorth\t-",
+      "4 changes",
+      "new lines for: North, Bradford; removed: Central, Outer",
+    ])
+
+    expect_drop("North: LS6-8\nCentral: LS1-6", "LS1-6 --to North", "North: LS1-8\n", [
+      "served\tLS1-5\tCentral\tNorth\t-",
+      "served\tLS6\tNorth, Central\tNorth\t-",
+      "2 changes",
+      "new lines for: North; removed: Central",
+    ])
+  })
+}
+
+test "with no new lines, the message only names what was removed" with scenarios {
+  with_tool(() => {
+    expect_drop(
+      "Outer: LS\r\nCentral: LS1\r\nBradford: BD1-15\r\n",
+      "LS1 --to Outer",
+      "Outer: LS\r\nBradford: BD1-15\r\n",
+      ["served\tLS1\tCentral\tOuter\t-", "1 change", "removed: Central"],
+    )
+
+    // Central served nothing, so no row shows that it's gone.
+    expect_drop("Central: LS1\nNorth: LS1 0-9\n", "LS1 --to North", "North: LS1\n", [
+      "no changes",
+      "new lines for: North; removed: Central",
+    ])
+  })
+}
+
+test "--drop-empty makes no difference if nothing is emptied" with scenarios {
+  with_tool(() => {
+    write_file("file", "Central: LS1-6\nSpare:\nNorth: LS7-8\n")
+    report = [
+      "served\tLS1-5\tCentral\tNorth\t1",
+      "1 change: 1 of 2 listed postcodes",
+      "new lines for: Central, North{not_saved}\n",
+    ].join("\n")
+    for option in ["", "--drop-empty"] {
+      expect run_command(
+        "transfer file LS1-5 --to North {option} --list -",
+        input: "LS1 4AP\nLS7 1AA\n",
+      ) == CommandResult { stdout: "Central: LS6\nSpare:\nNorth: LS1-5, LS7-8\n", stderr: report }
+    }
+
+    expect_drop("Spare:\nLS1", "LS1 --to 'line 2'", "Spare:\nLS1", [
+      "no changes",
+      "no line needs to change",
+    ])
+  })
+}
+
+test "a removed territory is gone, and none goes without --drop-empty" with scenarios {
+  with_tool(() => {
+    write_file("list", "LS1 4AP\nLS6 2AB\nLS7 1AA\n")
+    expect_drop(
+      "Central: LS1-6\nNorth: LS7-8\n",
+      "LS1-6 --to City --new --list list",
+      "North: LS7-8\nCity: LS1-6\n",
+      [
+        "served\tLS1-6\tCentral\tCity\t2",
+        "1 change: 2 of 3 listed postcodes",
+        "new lines for: City; removed: Central",
+      ],
+    )
+
+    expect run_command("transfer file LS7 --to Central")
+      == refused("no territory is called \"Central\" (--new starts one)")
+    expect run_command("transfer file LS7-8 --to City") == CommandResult {
+      stdout: "North:\nCity: LS1-8\n",
+      stderr: "served\tLS7-8\tNorth\tCity\t-\n1 change\nnew lines for: North, City{not_saved}\n",
+    }
+  })
+}
+
+test "no postcode changes hands because a line with no name moved up" with scenarios {
+  with_tool(() => {
+    expect_drop("LS1\nM1\nNorth: LS2\n", "LS1 --to North", "line 2: M1\nNorth: LS1-2\n", [
+      "served\tLS1\tline 1\tNorth\t-",
+      "1 change",
+      "new lines for: line 2, North; removed: line 1",
+    ])
+
+    expect run_command("transfer file LS1 --to 'line 1'")
+      == refused("no territory is called \"line 1\" (--new starts one)")
+  })
+}
+
+test "transfer's help describes --drop-empty" with scenarios {
+  with_tool(() => {
+    help = run_command("transfer --help").stdout
+    expect help.lines().any(line => line.contains("--drop-empty") and line.contains("no entries"))
+  })
+}

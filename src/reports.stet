@@ -5,7 +5,7 @@ import ./comparison { Change, Comparison }
 import ./entries
 import ./network { TerritoryId }
 import ./places { Postcode }
-import ./territories { TerritoryFile }
+import ./territories { Rewrite, TerritoryFile }
 
 pub type Status = served | conflict | gap | unreadable | ambiguous
 
@@ -251,5 +251,17 @@ pub fn report_changes(files: Comparison, list: Listing?) -> ChangeReport {
     rows: rows.map(row => row.line(files)).join(""),
     summary: change_summary(rows, list),
     is_clean: rows.all(row => row.status() is :served) and not is_unclear,
+  }
+}
+
+// A transfer's last message. `file` is the one that was rewritten.
+pub fn rewrite_summary(file: TerritoryFile, rewrite: Rewrite) -> Text {
+  changed = "new lines for: {file.names(rewrite.changed)}"
+  removed = "removed: {file.names(rewrite.removed)}"
+  match (rewrite.changed.is_empty(), rewrite.removed.is_empty()) {
+    (true, true) => "no line needs to change"
+    (false, true) => changed
+    (true, false) => removed
+    (false, false) => "{changed}; {removed}"
   }
 }
