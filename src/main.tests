@@ -359,6 +359,7 @@ table Concurrent | arguments: Str {
   give           | "transfer leeds LS1 --to North --write"
   give_back      | "transfer leeds 'LS7 1' --to Central --write"
   start          | "transfer leeds LS1-2 --to East --new --write"
+  close          | "transfer leeds LS6-8 --to Central --drop-empty --write"
 }
 
 test "two commands at once act as if one ran after the other" (
@@ -369,7 +370,7 @@ test "two commands at once act as if one ran after the other" (
 }
 
 test "whatever fails, the file is the old one or the new one" with scenarios {
-  with_tool(() => check_all_or_nothing(Concurrent.give.arguments))
+  with_tool(() => check_all_or_nothing(each(Concurrent.give, Concurrent.close).arguments))
 }
 
 test "assign and check match the model" (lines: model.Lines) with scenarios {
@@ -779,6 +780,56 @@ test "no postcode changes hands because a line with no name moved up" with scena
 
     expect run_command("transfer file LS1 --to 'line 1'")
       == refused("no territory is called \"line 1\" (--new starts one)")
+  })
+}
+
+test "however a file is laid out, --drop-empty matches the model, and changes no row" (
+  lines: [model.LaidOut; 4],
+  closing: u8,
+  item: model.Item,
+  receiver: u8,
+  has_mark: Bool,
+) with scenarios {
+  was = model.laid_out_text(lines, has_mark)
+
+  // Moving all of one line's places makes it likely that something is emptied.
+  named = lines[closing % 4].items.map(((listed, _)) => listed) + [item]
+  places = named.map(listed => listed.text).join(", ")
+  known = territories.parse(was).territories.map(territory => "'{territory.name}'")
+  to = (known + ["New --new"])[Int(receiver) % (known.size + 1)]
+  with_tool(() => {
+    write_file("file", was)
+    plain = run_command("transfer file '{places}' --to {to}")
+    expect plain.exit_code == 0
+
+    expected = model.dropped(was, plain.stdout)
+    printed = plain.stderr.lines()
+    rows = printed[..printed.size - 1].join("\n")
+    expect_drop(was, "'{places}' --to {to}", expected.text, [rows, expected.message])
+  })
+}
+
+test "a line isn't dropped if it's given another entry while the transfer runs" with scenarios {
+  with_tool(() => {
+    var endings = Set<Text>()
+    for operation in 1..=30 {
+      write_file("leeds", "Central: LS1\nNorth: LS6-8\n")
+      (moved, edited) = sim.pause_at_file_operation(
+        operation,
+        1m,
+        () => run_command(Concurrent.close.arguments),
+        _ => write_file("leeds", "Central: LS1\nNorth: LS6-9\n"),
+      )
+
+      if operation == 30 { expect edited is none }  // So no operation was left out.
+      is_kept = read_file("leeds") == "Central: LS1, LS6-8\nNorth: LS9\n"
+      ending = if is_kept { ", North" } else { "; removed: North" }
+      report = "served\tLS6-8\tNorth\tCentral\t-\n1 change\nnew lines for: Central{ending}\n"
+      expect moved == CommandResult { stderr: report }
+      endings.add(ending)
+    }
+
+    expect endings.size == 2
   })
 }
 

@@ -41,6 +41,34 @@ pub fn file_text(lines: Lines) -> Text {
   text
 }
 
+pub table Padding | text: Str {
+  tight           | ""
+  spaces          | "  "
+  tab             | "\t"
+  no_break        | "\u{a0}"
+}
+
+pub table Ending | text: Str {
+  plain          | "\n"
+  windows        | "\r\n"
+  comment        | "# was: LS1, !M1\r\n"
+  spaced         | "\n\n # Next: M2\n"
+}
+
+pub data LaidOut { is_named: Bool, items: List<(Item, Sign)>, padding: Padding, ending: Ending }
+
+pub fn laid_out_text(lines: [LaidOut], has_mark: Bool) -> Text {
+  var text: Text = if has_mark { "\u{feff}" } else { "" }
+  for index, line in lines {
+    pad = line.padding.text
+    list = line.items.map(((item, sign)) => "{sign.mark}{item.text}").join(",{pad}")
+    if line.is_named { text.add("{pad}Café {index}{pad}:") }
+    text.add("{pad}{list}{pad}{line.ending.text}")
+  }
+
+  text
+}
+
 pub fn world() -> List<Text> {
   var postcodes = List<Text>()
   for district in ["L1", "L1A", "L1C", "LS1", "LS2", "LS3", "LS10", "LS11", "M1"] {
@@ -282,4 +310,37 @@ pub fn changes(was: Str, now: Str, list: [Listed]) -> Changed {
   }
 
   Changed { rows, summary: summary + "\n", code }
+}
+
+pub data Dropped { text: Text, message: Text }
+
+// What --drop-empty makes of a transfer that turns `was` into `plain` without it.
+pub fn dropped(was: Str, plain: Str) -> Dropped {
+  var text: Text = if was.starts_with("\u{feff}") { "\u{feff}" } else { "" }
+  var changed = List<Text>(), removed = List<Text>()
+  old_lines = was[text.size..].split_inclusive('\n')
+  for index, line in plain[text.size..].split_inclusive('\n') {
+    content = line.cut('#').0.replace("\u{a0}", " ").trim()
+    (label, list) = content.cut(':')
+    name: Text = if list is none { "line {index + 1}" } else { label.trim() }
+    is_rewritten = old_lines.get(index) != line
+    if is_rewritten and content.ends_with(":") {
+      removed.push(name)
+    } else if not content.is_empty() and list is none and not removed.is_empty() {
+      start = line.bytes.find_where(byte => byte is '!' | 'L') else panic("no entry")
+      text.add("{line[..start]}{name}: {line[start..]}")
+      changed.push(name)
+    } else {
+      text.add(line)
+      if is_rewritten { changed.push(name) }
+    }
+  }
+
+  var parts = List<Text>()
+  if not changed.is_empty() { parts.push("new lines for: {changed.join(", ")}") }
+  if not removed.is_empty() { parts.push("removed: {removed.join(", ")}") }
+  Dropped {
+    text,
+    message: if parts.is_empty() { "no line needs to change" } else { parts.join("; ") },
+  }
 }

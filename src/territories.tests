@@ -166,43 +166,14 @@ test "the check on a transfer's text notices a wrong removal, or a line that los
   expect not file.reads_back("A:\nB:\n", file.network, Set.of([2]))
 }
 
-table Padding | text: Str {
-  tight       | ""
-  spaces      | "  "
-  tab         | "\t"
-  no_break    | "\u{a0}"
-}
-
-table Ending | text: Str {
-  plain      | "\n"
-  windows    | "\r\n"
-  comment    | "# was: LS1, !M1\r\n"
-  spaced     | "\n\n # Next: M2\n"
-}
-
-data LaidOut {
-  is_named: Bool,
-  items: List<(model.Item, model.Sign)>,
-  padding: Padding,
-  ending: Ending,
-}
-
 // The claim on `transfer` would hold if it always panicked, so this shows that it doesn't.
 test "however a file is laid out, a transfer succeeds, and keeps what it needn't change" (
-  lines: [LaidOut; 3],
+  lines: [model.LaidOut; 3],
   named: [model.Item; 2],
   receiver: u8,
   has_mark: Bool,
 ) {
-  var text: Text = if has_mark { byte_order_mark } else { "" }
-  for index, line in lines {
-    pad = line.padding.text
-    list = line.items.map(((item, sign)) => "{sign.mark}{item.text}").join(",{pad}")
-    if line.is_named { text.add("{pad}Café {index}{pad}:") }
-    text.add("{pad}{list}{pad}{line.ending.text}")
-  }
-
-  var file = parse(text)
+  var file = parse(model.laid_out_text(lines, has_mark))
   expect file.add_empty("New") is not none
   to = Int(receiver) % file.territories.size
   moving = entries.parse_entries("{named[0].text}, {named[1].text}").map(entry => entry.place)

@@ -35,3 +35,11 @@ expect_quick areas ':'
 expect_quick districts ':'
 expect_quick sectors ':'
 expect_quick postcodes ' 0AB-HZ'
+
+# Dropping all 3,000 givers' lines is as quick.
+(
+  ulimit -t "$cpu_seconds"
+  "$PROGRAM" transfer territories "$(paste -s -d , areas)" --to Rest --drop-empty --write 2> summary
+) || { echo "dropping the lines failed, or took over $cpu_seconds s"; exit 1; }
+test "$(cut -d : -f 1 territories)" = Rest
+test "$(tail -n 1 summary)" = "removed: $(sed 's/^/Lockers /' districts | paste -s -d , - | sed 's/,/, /g')"

@@ -47,3 +47,14 @@ done
 wait
 printf 'Giver: LS21\nTaker: LS1-20\n' > expected
 diff expected shared
+
+# Twenty more each remove a line at once, and the lines with no name are still called what they were.
+{ seq -f 'LS%g' 20; echo Taker:; } > shared
+for district in $(seq 20); do
+  "$PROGRAM" transfer shared "LS$district" --to Taker --drop-empty --write 2> "err$district" &
+done
+wait
+echo 'Taker: LS1-20' | diff - shared
+for district in $(seq 20); do
+  grep -q "; removed: line $district\$" "err$district" || { cat "err$district"; exit 1; }
+done
