@@ -70,6 +70,8 @@ pub fn Network.without_idle_exceptions(self) -> Network {
     idle_exceptions_do_nothing(self, result, postcode)
   }
 
+  claim every who: TerritoryId { result.has_entry(who) == @has_claim(who) }
+
   var kept = Network()
   for place, _ in @signs {
     invariant every who: TerritoryId, at: Place {

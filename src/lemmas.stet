@@ -56,16 +56,35 @@ proof fn idle_exceptions_do_nothing(a: Network, b: Network, postcode: Postcode) 
   only_claims_count(a, b, postcode)
 }
 
-// The order in which entries were added never decides who serves a postcode.
-pub proof fn equal_networks_agree(a: Network, b: Network) {
-  claim if a == b {
-    every postcode: Postcode { same_servers(a, b, postcode) }
+// The order in which entries were added never decides who serves a postcode, and nor do the
+// territories' ids. `there` and `back` lead from each network's ids to the other's.
+pub proof fn equal_networks_agree(
+  a: Network,
+  b: Network,
+  there: [TerritoryId?],
+  back: [TerritoryId?],
+  postcode: Postcode,
+) {
+  require entries_are_within(a, b, there), entries_are_within(b, a, back)
+  require leads_back(there, back), leads_back(back, there)
+  claim every who: TerritoryId {
+    a.serves(who, :unit(postcode))
+      == (who < there.size and there[who] is some(id) and b.serves(id, :unit(postcode)))
   }
 
-  if a == b {
-    prove every who: TerritoryId, at: Place { a.sign(who, at) == b.sign(who, at) }
-    prove every postcode: Postcode { same_servers(a, b, postcode) } by {
-      only_claims_count(a, b, postcode)
-    }
+  prove every who: TerritoryId, level: Level {
+    a.claims_at(who, :unit(postcode), level)
+      == (who < there.size and there[who] is some(id) and b.claims_at(id, :unit(postcode), level))
+  }
+
+  prove every who: TerritoryId, level: Level {
+    b.claims_at(who, :unit(postcode), level)
+      == (who < back.size and back[who] is some(id) and a.claims_at(id, :unit(postcode), level))
+  }
+}
+
+spec fn leads_back(there: [TerritoryId?], back: [TerritoryId?]) -> Bool {
+  every who, found in there {
+    if found is some(id) { id < back.size and back[id] == who }
   }
 }

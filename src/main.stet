@@ -179,9 +179,24 @@ fn transferred(options: Transfer, named: [Place], contents: [u8]) -> Outcome {
     contents.utf8() is some(text)
       and territories.parse(text) returns was
       and territories.parse(result.text) returns now
-      and was.territories.is_prefix_of(now.territories)
-      and now.find(unicode.trim(options.to)) is some(receiver)
-      and network.is_transfer(was.network, now.network, named, receiver)
+      and territories.is_transfer(was, now, named, unicode.name_key(unicode.trim(options.to)))
+      and (options.drop_empty or was.territories.is_prefix_of(now.territories))
+  }
+
+  // A territory is removed just when that's asked for and this transfer leaves it no entry, and
+  // then the message names it.
+  claim if succeeds {
+    contents.utf8() is some(text)
+      and territories.parse(text) returns was
+      and territories.parse(result.text) returns now
+      and every id, territory in was.territories {
+        receiver = was.find(unicode.trim(options.to)) else was.territories.size
+        moved = was.network.after_transfer(named, receiver)
+        is_removed = now.find(territory.name) is none
+        is_emptied = was.network.has_claim(id) and not moved.has_entry(id)
+        is_removed == (options.drop_empty and is_emptied)
+          and if is_removed { result.summary.contains(territory.name) }
+      }
   }
 
   // What's compared is those two texts, though a territory that --new starts is in both.

@@ -113,17 +113,46 @@ pub fn Network.named_places(self) -> List<Place> {
   @signs.keys()
 }
 
+spec fn entries_are_within(from: Network, into: Network, ids: [TerritoryId?]) -> Bool {
+  every who: TerritoryId, place: Place {
+    from.sign(who, place) is none
+      or (who < ids.size and ids[who] is some(id) and into.sign(id, place) == from.sign(who, place))
+  }
+}
+
 // Whether the other network has each of these entries. `ids` gives each territory's id over there.
 pub fn Network.is_within(self, other: Network, ids: [TerritoryId?]) -> Bool {
+  claim if result { entries_are_within(self, other, ids) }
+
   @signs.all((place, signs) => signs.all((territory, sign) => {
     ids[territory] is some(id) and other.sign(id, place) == sign
   }))
 }
 
+pub spec fn Network.has_entry(self, territory: TerritoryId) -> Bool {
+  any place: Place { @sign(territory, place) is not none }
+}
+
+pub spec fn Network.has_claim(self, territory: TerritoryId) -> Bool {
+  any place: Place { @sign(territory, place) == :claimed }
+}
+
 pub fn Network.entries_by_territory(self) -> Map<TerritoryId, Set<Entry>> {
+  claim every who: TerritoryId { result.has(who) == @has_entry(who) }
+
   var lists = Map<TerritoryId, Set<Entry>>()
   for place, signs in @signs {
+    invariant every who: TerritoryId {
+      lists.has(who) == any at: Place { not _rest.has(at) and @sign(who, at) is not none }
+    }
+
+    spec earlier = lists
     for territory, sign in signs {
+      invariant every who: TerritoryId {
+        lists.has(who)
+          == (earlier.has(who) or (@sign(who, place) is not none and not _rest.has(who)))
+      }
+
       lists.get_or_insert(territory, Set()).add(Entry { sign, place })
     }
   }

@@ -1,7 +1,7 @@
 // A territory file: a line such as "Central: LS1-6, !LS4 2  # a comment" for each territory.
 import unicode
 import ./entries { Entry, Sign }
-import ./network { Network, TerritoryId, is_transfer }
+import ./network { Network, TerritoryId }
 import ./places { Place, Postcode }
 
 const byte_order_mark = "\u{feff}"
@@ -137,12 +137,27 @@ pub fn TerritoryFile.find(self, name: Str) -> TerritoryId? { @by_name.get(unicod
 
 // For each territory, the one with its name in the other file.
 pub fn TerritoryFile.namesakes_in(self, other: TerritoryFile) -> List<TerritoryId?> {
+  claim result.size == @territories.size
+    and every id, territory in @territories { result[id] == other.find(territory.name) }
+
   @territories.map(territory => other.find(territory.name))
+}
+
+proof fn join_has_each(parts: [[u8]], separator: [u8]) {
+  claim every part in parts { parts.join(separator).contains(part) }
+
+  if parts.size > 1 { join_has_each(parts[..parts.size - 1], separator) }
 }
 
 // Lists the territories in the order of their lines.
 pub fn TerritoryFile.names(self, territories: Set<TerritoryId>) -> Text {
-  territories.keys().sorted().map(territory => @territories[territory].name).join(", ")
+  claim every id in territories {
+    id < @territories.size and result.contains(@territories[id].name)
+  }
+
+  listed = territories.keys().sorted().map(territory => @territories[territory].name)
+  proof join_has_each(listed, ", ")
+  listed.join(", ")
 }
 
 // Adds a territory with no entries on a new last line. Returns none if it can't have that name.
@@ -187,12 +202,22 @@ pub data Rewrite { text: Text, changed: Set<TerritoryId>, removed: Set<Territory
 // Writes new lines for the territories whose entries differ in `wanted`. With `drop_empty`, it
 // removes those that would have no entries.
 fn TerritoryFile.rewritten(self, wanted: Network, drop_empty: Bool) -> Rewrite {
+  claim drop_empty or result.removed.is_empty()
+  claim every id: TerritoryId {
+    result.removed.has(id) == (drop_empty and @network.has_claim(id) and not wanted.has_entry(id))
+  }
+
   before = @network.without_idle_exceptions().entries_by_territory()
   after = wanted.entries_by_territory()
   body = @text.trim_prefix(byte_order_mark)
   var lines: List<Text> = body.split_inclusive('\n').map(line => "{line}")
   var changed = Set<TerritoryId>(), removed = Set<TerritoryId>()
   for id, territory in @territories {
+    invariant drop_empty or removed.is_empty()
+    invariant every who: TerritoryId {
+      removed.has(who) == (who < id and drop_empty and before.has(who) and not after.has(who))
+    }
+
     edit line = lines[territory.line_number - 1]
     if before.get(id) != after.get(id) {
       if drop_empty and not after.has(id) {
@@ -218,8 +243,20 @@ fn TerritoryFile.rewritten(self, wanted: Network, drop_empty: Bool) -> Rewrite {
 
 // The other territories, with the line numbers that they have once these are removed.
 fn TerritoryFile.remaining(self, removed: Set<TerritoryId>) -> List<Territory> {
+  claim if removed.is_empty() { result == @territories }
+  claim every id, territory in @territories {
+    result.any(kept => unicode.name_key(kept.name) == unicode.name_key(territory.name))
+      == not removed.has(id)
+  }
+
   var left = List<Territory>()
   for id, territory in @territories {
+    invariant if removed.is_empty() { left == @territories[..id] }
+    invariant every who, other in @territories {
+      left.any(kept => unicode.name_key(kept.name) == unicode.name_key(other.name))
+        == (who < id and not removed.has(who))
+    }
+
     if removed.has(id) { continue }
     removed_above = id - left.size
     left.push(Territory { ..territory, line_number: territory.line_number - removed_above })
@@ -228,22 +265,56 @@ fn TerritoryFile.remaining(self, removed: Set<TerritoryId>) -> List<Territory> {
   left
 }
 
+// Ids shift when a line is removed, so two files are compared by `unicode.name_key` of each name.
+pub spec fn TerritoryFile.serves(self, key: Text, postcode: Postcode) -> Bool {
+  @by_name.get(key) is some(id) and @network.serves(id, :unit(postcode))
+}
+
 // Whether the text has the remaining territories, on their lines, with the entries in `wanted`.
 fn TerritoryFile.reads_back(self, text: Str, wanted: Network, removed: Set<TerritoryId>) -> Bool {
   claim if result {
     parse(text) returns file
-      and file.territories == @territories
-      and every postcode: Postcode { network.same_servers(file.network, wanted, postcode) }
+      and (if removed.is_empty() { file.territories == @territories })
+      and (every id, territory in @territories {
+        (file.find(territory.name) is none) == removed.has(id)
+      })
+      and every key: Text, postcode: Postcode {
+        file.serves(key, postcode)
+          == (@by_name.get(key) is some(id) and wanted.serves(id, :unit(postcode)))
+      }
   }
 
   file = parse(text) catch _ { return false }
   compacted = file.network.without_idle_exceptions()
-  file.territories == @remaining(removed)
-    and compacted.is_within(wanted, file.namesakes_in(self))
-    and wanted.is_within(compacted, @namesakes_in(file))
+  there = file.namesakes_in(self)
+  back = @namesakes_in(file)
+  if file.territories != @remaining(removed) { return false }
+  if not compacted.is_within(wanted, there) or not wanted.is_within(compacted, back) {
+    return false
+  }
+
+  prove every key: Text, postcode: Postcode {
+    file.serves(key, postcode)
+      == (@by_name.get(key) is some(id) and wanted.serves(id, :unit(postcode)))
+  } by {
+    network.equal_networks_agree(compacted, wanted, there, back, postcode)
+    network.equal_networks_agree(wanted, compacted, back, there, postcode)
+  }
+
+  true
 }
 
-// Returns the file as it should read once the named places belong to `to`.
+// The postcodes in `named` are served by the territory with the key `to` alone, and every other by
+// whoever served it before.
+pub spec fn is_transfer(was: TerritoryFile, now: TerritoryFile, named: [Place], to: Text) -> Bool {
+  every key: Text, postcode: Postcode {
+    now.serves(key, postcode)
+      == if postcode.is_in(named) { key == to } else { was.serves(key, postcode) }
+  }
+}
+
+// Returns the file as it should read once the named places belong to `to`. With `drop_empty`, the
+// lines that this empties are removed.
 pub fn TerritoryFile.transfer(
   self,
   named: [Place],
@@ -252,11 +323,25 @@ pub fn TerritoryFile.transfer(
 ) -> Rewrite {
   require to < @territories.size
   claim parse(result.text) returns file
-    and file.territories == @territories
-    and is_transfer(@network, file.network, named, to)
+    and is_transfer(self, file, named, unicode.name_key(@territories[to].name))
+    and (drop_empty or file.territories == @territories)
+    and every id, territory in @territories {
+      (file.find(territory.name) is none) == result.removed.has(id)
+    }
 
-  var wanted = copy @network
-  wanted.transfer(named, to)
+  claim every id: TerritoryId {
+    moved = @network.after_transfer(named, to)
+    result.removed.has(id) == (drop_empty and @network.has_claim(id) and not moved.has_entry(id))
+  }
+
+  // No territory is removed while it serves a postcode that wasn't named.
+  claim every id in result.removed {
+    every postcode: Postcode {
+      if @network.serves(id, :unit(postcode)) { postcode.is_in(named) }
+    }
+  }
+
+  wanted = @network.after_transfer(named, to)
   rewrite = @rewritten(wanted, drop_empty)
 
   // Writing the text isn't proved, so it's checked before anyone can save it.

@@ -156,3 +156,11 @@ pub fn Network.transfer(edit self, named: [Place], to: TerritoryId) {
 
   self = @without_idle_exceptions()
 }
+
+pub fn Network.after_transfer(self, named: [Place], to: TerritoryId) -> Network {
+  claim is_transfer(self, result, named, to)
+
+  var moved = copy self
+  moved.transfer(named, to)
+  moved
+}
