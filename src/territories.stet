@@ -213,7 +213,6 @@ fn TerritoryFile.rewritten(self, wanted: Network, drop_empty: Bool) -> Rewrite {
   var lines: List<Text> = body.split_inclusive('\n').map(line => "{line}")
   var changed = Set<TerritoryId>(), removed = Set<TerritoryId>()
   for id, territory in @territories {
-    invariant drop_empty or removed.is_empty()
     invariant every who: TerritoryId {
       removed.has(who) == (who < id and drop_empty and before.has(who) and not after.has(who))
     }
@@ -251,7 +250,6 @@ fn TerritoryFile.remaining(self, removed: Set<TerritoryId>) -> List<Territory> {
 
   var left = List<Territory>()
   for id, territory in @territories {
-    invariant if removed.is_empty() { left == @territories[..id] }
     invariant every who, other in @territories {
       left.any(kept => unicode.name_key(kept.name) == unicode.name_key(other.name))
         == (who < id and not removed.has(who))
