@@ -1,10 +1,11 @@
 # Notes
 
 ## Open questions
-- Is it right that `--drop-empty` writes a name on each nameless line below one that it removes? Such
-  a line is called by its number, so moving up would turn `line 3` into `line 2`, and its postcodes
-  would change territory, against rule 5. For now `LS9` becomes `line 3: LS9`, and is listed among
-  the new lines. The other ways to keep rule 5 are to leave the emptied line, or to refuse.
+- Is it right that `--drop-empty` writes a name on each nameless line below one that it removes?
+  Such a line is called by its number, so moving up would turn `line 3` into `line 2`, and its
+  postcodes would change territory, against rule 5. For now `LS9` becomes `line 3: LS9`, and is
+  listed among the new lines. The other ways to keep rule 5 are to leave the emptied line, or to
+  refuse.
 
 ## Rules that must always hold
 1. LS1 never matches LS10, nor any other place whose text merely starts alike.

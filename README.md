@@ -75,6 +75,23 @@ it over the old one instead, and `--new` starts a new territory.
 The last four lines go to standard error. They start with what `changes` would say of the two texts,
 and `--list LIST` fills in the counts. With `--write`, they're printed once the file is saved.
 
+A territory that loses everything keeps an empty line, such as `Central:`. `--drop-empty` removes
+that line instead, with the comment at its end, and the last message names the territory.
+
+    $ lockers transfer leeds.txt 'LS1-6, LS11 5-9' --to North --drop-empty
+    # Leeds
+    North:   LS1-8, LS11 5-9
+    served	LS1-3, LS4 0-1, LS4 3-9, LS5, LS11 5-9	Central	North	-
+    served	LS4 2	-	North	-
+    served	LS6	Central, North	North	-
+    3 changes
+    new lines for: North; removed: Central (not saved without --write)
+
+Only what this transfer emptied goes. A territory that was already empty stays, and so do blank
+lines and lines that are only a comment. A later transfer to a removed territory needs `--new`. If a
+line with no name moves up, it's given the name that it was called by, as in `line 3: LS9`, so that
+its postcodes keep their territory. It's then listed among the new lines.
+
 **changes** compares two territory files over every possible postcode, and prints a row for each
 way that some changed hands. Tabs separate the status afterwards, the places, who served them, who
 serves them, and how many different postcodes of a list are in them. The list is optional, and is
@@ -141,11 +158,15 @@ its exit code.
   that a transfer replaced and saved.
 
 **Checked on every transfer,** before anything is printed or saved: the new text reads back as those
-proved entries, under the same names and on the same lines. If it didn't, the program would stop.
-It's proved that a text which passes differs from the old file, in who serves what, by just the
-places named going to the territory that `--to` names. That the check always passes, and that this
-text is what's printed or saved, are only tested.
+proved entries, under the same names and on the same lines, less any removed. If it didn't, the
+program would stop. It's proved that a text which passes differs from the old file, in who
+serves what, by just the places named going to the territory that `--to` names. It's proved too that
+a territory is missing from it just when `--drop-empty` was given, the territory claimed some place,
+and the transfer left it no entry. Such a territory served no postcode but those named, and its name
+is in the last message. That the check always passes, that this text is what's printed or saved, and
+the order and printing of the message, are only tested.
 
-**Also only tested:** how short the new lines are; keeping comments; and that a saved file survives
-a crash or other runs at the same time. Each command is also compared with an independent model, and
-run at the size of the whole country, which is 1.8 million postcodes in 3,000 districts.
+**Also only tested:** how short the new lines are; keeping comments and blank lines; and that a
+saved file survives a crash or other runs at the same time. Each command is also compared with an
+independent model, and run at the size of the whole country, which is 1.8 million postcodes in 3,000
+districts.
