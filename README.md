@@ -120,53 +120,58 @@ its exit code.
 **Proved,** for every input, and where each proof stops:
 - **Matching.** A place matches a postcode only by whole parts, so district LS1 never matches LS10.
   No district that's looked up, transferred or put in a new line ends in I or O.
-- **Postcodes.** Once its case and spaces are tidied, a text is read as a postcode just when it
-  spells that postcode. Any place that's read has just the letters and digits that were typed, and
-  every place reads back as the program writes it. Two places with only spaces between them are
-  never read as one place. The tidying is only tested. So are which other spaces a place may have,
-  and telling a district from a sector that's typed any other way.
-- **Ranges.** A range is accepted just when its ends rise, and has exactly the places between them.
-  The ranges in a new line cover exactly its entries, and each one's text reads back as those
-  places. Commas, `!` and other ways to type a range's ends are only tested.
+- **Postcodes.** A postcode or a place that's read has just the letters and digits that were typed.
+  Every place reads back as the program writes it. Two places with only spaces between them are
+  never read as one. Tidying case and odd kinds of space is only tested. So is reading a place that
+  has unusual spacing, including whether it's a district or a sector.
+- **Ranges.** A range is accepted just when its ends are in order and differ only in their last
+  part. It has exactly the places from one end to the other. The ranges in a new line cover exactly
+  its entries, and each reads back as those places. Reading commas, `!` and ranges that are typed in
+  other ways is only tested.
 - **Lines.** A line's entries go to its own territory and no other, and a name leads to just the
-  territory that has it. Splitting a file into lines, names and comments is only tested.
-- **Territories.** Those found are exactly the ones with the most specific claim that they haven't
-  excepted. None is a gap, and several are a conflict.
-- **Addresses.** An address is `unreadable` unless a postcode is found at the end of one of its
-  parts. If that one splits no district, each one that's found anywhere in it is kept, and several
-  make it `ambiguous`. Neither gets a territory, and nor does an address whose parts end only in
-  readings that split a district. Which marks set off a part, finding the postcodes in it, and
-  telling which of them split a district, are only tested.
+  territory that has it.
+- **Territories.** A postcode's territories are exactly those with the most specific claim that they
+  haven't excepted. If there are none, it's a gap, and if there are several, it's a conflict.
+- **Addresses.** An address gets a territory only if just one postcode is found in it. That postcode
+  has to end a part of the address, and not split a district as `LS11 WY` does. If it's found beside
+  a different one, the address is `ambiguous`. Finding the parts and their postcodes, and telling
+  which split a district, are only tested.
 - **Reports.** assign makes a row for each address that it looks up. check makes one for each
-  unclear line, and for each conflict or gap when it first meets it. Its counts are of the different
-  postcodes with each status, and of the unclear lines. That each line of the list is looked up, and
-  the wording and printing of the rows and the summary, are only tested.
+  `unreadable` or `ambiguous` line, and for each conflict or gap when it first meets it. It counts
+  each such line, and each different postcode once.
 - **The exit code** of an assign or a check that finishes is 0 if all that it looked up was served,
-  and otherwise 1. For changes, it's 0 just when each postcode that changed now has one territory,
-  and no line was counted as unclear. A command that stops with an error exits with 2, and check
-  never finishes without looking up a line.
-- **Transfers.** After a transfer and its compaction, the postcodes named are served by the new
-  territory alone. Every other postcode has the same territories as before, even in a gap or a
-  conflict. That's about the entries, and their text is checked as below. Only `transfer --write`
-  changes a file.
-- **Changes.** Every possible postcode that changed is in the places of exactly one row, which has
-  the territories that assign would find before and after. No other postcode is in any row, and no
-  row is empty. A row's count is exactly the different listed postcodes in its places, and an
-  unclear line adds to none. That's about a row's entries and territories, before they're text.
-  Only tested are that the places are the widest, the order and wording of the rows and the summary,
-  that each line of the list is read, and that the texts compared are the two that were named, or
-  that a transfer replaced and saved.
+  and otherwise 1. check never passes without looking up a line. For changes, it's 0 just when each
+  postcode that changed now has one territory, and no line was counted as unclear. A command that
+  refuses a file, a list, a place or a name exits with 2. The code for a bad option isn't proved.
+- **Transfers.** After a transfer, the postcodes named are served by the new territory alone. Every
+  other postcode has the same territories as before, even in a gap or a conflict, however the
+  entries are shortened. The new file's text is checked as below. Only `transfer --write` changes a
+  file.
+- **Changes.** Every possible postcode that changed is in exactly one row, which has the territories
+  that assign would find before and after. No other postcode is in any row, and no row is empty. A
+  row's count is exactly the different listed postcodes in its places, and an unclear line adds to
+  none. That a row's places are the widest possible is only tested.
 
 **Checked on every transfer,** before anything is printed or saved: the new text reads back as those
-proved entries, under the same names and on the same lines, less any removed. If it didn't, the
-program would stop. It's proved that a text which passes differs from the old file, in who
-serves what, by just the places named going to the territory that `--to` names. It's proved too that
-a territory is missing from it just when `--drop-empty` was given, the territory claimed some place,
-and the transfer left it no entry. Such a territory served no postcode but those named, and its name
-is in the last message. That the check always passes, that this text is what's printed or saved, and
-the order and printing of the message, are only tested.
+proved entries, under the same names and on the same lines, less any removed. Of a text that passes,
+it's proved that:
+- The places named go to the territory that `--to` names, and no other postcode changes hands.
+- A territory is removed just when `--drop-empty` was given, it claimed some place, and the transfer
+  left it no entry.
+- A removed territory served no postcode but those named. It may still have had other entries, if
+  narrower ones overrode them. Which overridden entries a transfer keeps isn't proved.
+- A removed territory's name is somewhere in the last message. That it's listed by itself, and isn't
+  just part of a longer name, is only tested.
 
-**Also only tested:** how short the new lines are; keeping comments and blank lines; and that a
-saved file survives a crash or other runs at the same time. Each command is also compared with an
-independent model, and run at the size of the whole country, which is 1.8 million postcodes in 3,000
-districts.
+If the check fails, the program stops with exit code 101 and saves nothing. REVIEWS.md has one rare
+file for which it does.
+
+**Only tested, in every command,** are reading and printing:
+- That the right files are read, and that every line of a list is looked at.
+- Splitting a territory file into lines, names and comments.
+- The order, wording and printing of rows, summaries and messages.
+
+**Also only tested:** that the text which a transfer checked is what it prints or saves; how short
+the new lines are; keeping comments and blank lines; and that a saved file survives a crash or other
+runs at the same time. Each command is also compared with an independent model, and run at the size
+of the whole country, which is 1.8 million postcodes in 3,000 districts.
