@@ -839,3 +839,40 @@ test "transfer's help describes --drop-empty" with scenarios {
     expect help.lines().any(line => line.contains("--drop-empty") and line.contains("no entries"))
   })
 }
+
+const four = "East: E\nSouth: SE\nLeeds: LS\nManchester: M\n"
+
+// Gives assign a list that isn't wholly served. Each address has the first three columns of its
+// row.
+fn expect_findings(findings: [(Str, Str)]) {
+  write_file("four", four)
+  input = findings.map(((address, _)) => "{address}\n").join("")
+  rows = findings.map(((address, finding)) => "{finding}\t{address}\n").join("")
+  expect run_command("assign four", input: input) == CommandResult { exit_code: 1, stdout: rows }
+}
+
+test "a mistyped postcode doesn't send a parcel back to its sender" with scenarios {
+  with_tool(() => expect_findings([
+    ("LS1O 1AA (return to M1 1AA)", "unreadable\t-\t-"),
+    ("LS1 OAP (return to M1 1AA)", "unreadable\t-\t-"),
+    ("M1 1AA; Leeds ls1iiaa UK.", "unreadable\t-\t-"),
+    ("LS1O 1AA, LS10 1AA", "unreadable\t-\t-"),
+    ("LS1O 1AA, LS1 4AP, M1 1AA", "ambiguous\tLS1 4AP, M1 1AA\t-"),
+    ("Unit B2 Old Mill, Leeds LS1 4AP", "served\tLS1 4AP\tLeeds"),
+    ("Leeds LS1 4AP (9am to 5pm)", "served\tLS1 4AP\tLeeds"),
+    ("Leeds LS1 4AP, if no one", "served\tLS1 4AP\tLeeds"),
+  ]))
+}
+
+test "changes doesn't count a mistyped postcode as its sender's" with scenarios {
+  with_tool(() => {
+    write_file("old", "Leeds: LS\nManchester: M\n")
+    write_file("new", "Leeds: LS, M1\nManchester: M\n")
+    expect run_command("changes old new -", input: "LS1 OAP (return to M1 1AA)\nM1 2AB\n")
+      == CommandResult {
+        exit_code: 1,
+        stdout: "served\tM1\tManchester\tLeeds\t1\n",
+        stderr: "1 change: 1 of 1 listed postcode; 1 line with no clear postcode\n",
+      }
+  })
+}
