@@ -188,3 +188,71 @@ test "whatever is around two postcodes, neither is chosen over the other" (
     expect Set.of(readings("{first.spelled()}{between.text} {second.spelled()}")) == both
   }
 }
+
+// Each way to type an O or an I after the district's first digit, for the sector's digit, or both.
+fn slips_for(postcode: Postcode, space: Str) -> List<Text> {
+  district = postcode.sector.district
+  start = "{district.area}{"{district.number}"[..1]}"
+  var slips = List<Text>()
+  for outward in ["{district}", "{start}O", "{start}I"] {
+    for sector in ["{postcode.sector.digit}", "O", "I"] {
+      slips.push("{outward}{space}{sector}{postcode.text().last_bytes(2)}")
+    }
+  }
+
+  slips[1..]
+}
+
+// Each way to set off a part, before and after it.
+const brackets: List<(Text, Text)> = [
+  (", ", ", "),
+  (";", ";"),
+  ("\t", "\t"),
+  ("\r", "\r"),
+  (" \"", "\" "),
+  (" (", ") "),
+]
+
+test "no address with a slip has one postcode, and an ambiguous one keeps all of its own" (
+  meant: Postcode,
+  other: Typed,
+  is_lower: Bool,
+) {
+  for slip in ["", " ", "\u{a0} ", "-", " – "].flat_map(space => slips_for(meant, space)) {
+    typed: Text = if is_lower { slip.lower_ascii() } else { slip }
+    for part in [typed, "Leeds {typed} UK.", "to:{typed} ."] {
+      expect found_in(part) == "" and found_in("{part}, {meant}") == ""
+      for (open, close) in brackets {
+        expect found_in("{part}{open}return to {other.spelled()}{close}") == ""
+        expect found_in("{other.spelled()}{open}{part}{close}fragile") == ""
+      }
+
+      expect found_in("LS1 4AP, {part}, M1 1AA") == "LS1 4AP, M1 1AA"
+    }
+  }
+}
+
+test "a slip that doesn't end a part is overlooked" (meant: Postcode, other: Postcode) {
+  for slip in slips_for(meant, " ") + slips_for(meant, "") {
+    for part in ["Unit {slip} Mill", "{slip}S", "{slip} England UK", "REF{slip}"] {
+      expect readings("{part}, Leeds {other}") == [other]
+    }
+  }
+}
+
+test "other mistypings are overlooked" {
+  mistyped = each(
+    "LSI 4AP",
+    "LSI OAP",
+    "LSO1 4AP",
+    "LS10O 1AA",
+    "LS01 OAP",
+    "LS1 QAP",
+    "LS1 O4P",
+    "LS1 O AP",
+    "LS1O AP",
+    "LS 1O 1AA",
+    "Unit B2 Éire",
+  )
+  expect found_in("{mistyped} (return to M1 1AA)") == "M1 1AA"
+}
