@@ -1,11 +1,9 @@
 # Notes
 
 ## Open questions
-- Is it right that `--drop-empty` writes a name on each nameless line below one that it removes?
-  Such a line is called by its number, so moving up would turn `line 3` into `line 2`, and its
-  postcodes would change territory, against rule 5. For now `LS9` becomes `line 3: LS9`, and is
-  listed among the new lines. The other ways to keep rule 5 are to leave the emptied line, or to
-  refuse.
+- Does punctuation count as a slip's space, as it does for a second postcode? For now it does, so
+  `LS1O-1AA (return to M1 1AA)` is `unreadable`, and doesn't go back to its sender. The cost is that
+  `Flat B2 - Old, Leeds LS1 4AP` is `unreadable` too.
 
 ## Rules that must always hold
 1. LS1 never matches LS10, nor any other place whose text merely starts alike.
@@ -29,6 +27,7 @@
 16. `changes` never writes a file.
 17. A territory is removed only if I gave `--drop-empty` and this transfer emptied its line.
 18. Every territory that's removed is named in the message.
+19. No address with a slip is given a territory, and no slip is corrected.
 
 ## Other rules
 - A sector needs its space: `LS11` is a district, `LS1 1` is a sector, and `LS115` is refused.

@@ -29,10 +29,9 @@ So `LS 11`, `ls 11  5` and `LS115AB` are read. Any other space in a place is ref
 transfer, since a comma may be missing, as in `LS11 BD`. Spaces may surround a dash, a comma or `!`.
 
 No British district ends in I or O, so `LS1O 1AA`, with a letter O, isn't a postcode, and is never
-corrected. An address with no other postcode is `unreadable`, and a territory's line or a transfer
-that names such a district is refused. A range of lettered districts steps over both letters, so
-`EC1N-P` is two districts. Beyond this, only a postcode's shape is checked, so a slip such as
-`MI4 5AB` still passes for one.
+corrected. A territory's line or a transfer that names such a district is refused. A range of
+lettered districts steps over both letters, so `EC1N-P` is two districts. Beyond this, only a
+postcode's shape is checked, so a mistyping such as `MI4 5AB` still passes for one.
 
 ## Commands
 
@@ -52,6 +51,18 @@ An address's spacing is repaired, as in `LS14AP`, `LS115 AB` or `LS1 15AB`, with
   `LS14 AP (return to LS11 5AB)` is `ambiguous`.
 - A second postcode is overlooked if it's both oddly spaced and in the middle of a part of the
   address, as the first one is in `LS 9 1AA or LS1 1AA`. Commas and the like set off the parts.
+
+A *slip* is text that would be a postcode, with its usual space or none, but for a letter O or I
+after its district's first digit, or in place of its sector's digit, or both. It's never corrected,
+and a line that has one is `unreadable` if it would otherwise get one postcode. So
+`LS1O 1AA (return to M1 1AA)` and `LS1 OAP (return to M1 1AA)` don't go back to their sender. An
+`ambiguous` line stays as it is. There are two limits, past which the other postcode is still used:
+- A slip counts only where it ends a part, as a postcode has to. `Unit B2 Old Mill` has none, and
+  nor has `LS1O 1AA West Yorkshire`.
+- Other mistypings, such as `LSI 4AP` or `LS 1O 1AA`, are overlooked.
+
+Punctuation counts as a second postcode's space, or a slip's. So `LS1-4AP (return to M1 1AA)` is
+`ambiguous`, and so is `Flat B2 - 2nd door, Leeds LS1 4AP`. But `LS1-4AP` alone is `unreadable`.
 
 **check** reads a list of postcodes in the same way, and prints only the problems, each once.
 

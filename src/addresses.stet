@@ -1,4 +1,5 @@
 // Finds the postcode in a line of address.
+import unicode
 import ./places { Postcode }
 import ./spelling
 
@@ -56,6 +57,22 @@ fn mentions(part: Str) -> List<Postcode> {
   found
 }
 
+fn cut_last_word(text: Str) -> (Str, Str) {
+  unicode.split_suffix_where(text, char => char is 'A'..='Z' | '0'..='9')
+}
+
+// Whether the part ends like "LS1O 1AA" or "LS1 OAP", with its usual space or none. Punctuation
+// counts as that space, as it does in a mention.
+fn ends_in_slip(part: Str) -> Bool {
+  (before, last) = cut_last_word(part)
+  if last.size != 3 { return spelling.is_slip(last) }
+  (start, _) = unicode.split_suffix_where(before, char => {
+    not char.is_digit() and not unicode.is_letter(char)
+  })
+
+  spelling.is_slip(cut_last_word(start).1 + last)
+}
+
 // Whether the part ends like "LS11 WY", which is only a postcode if LS11 is split to make LS1 1WY.
 fn splits_district(part: [u8]) -> Bool {
   last = part.find_last_where(byte => byte.is_digit()) else return false
@@ -66,8 +83,8 @@ fn splits_district(part: [u8]) -> Bool {
 
 // An address's postcode has to be one of the `endings` of a part. One of the `mentions` is too
 // doubtful to send a parcel to, but is enough to cast doubt on another. So is an ending that
-// splits a district.
-data Sightings { endings: List<Postcode>, mentions: List<Postcode>, is_split: Bool }
+// splits a district. A slip isn't a postcode, but may be where the parcel was meant to go.
+data Sightings { endings: List<Postcode>, mentions: List<Postcode>, is_split: Bool, has_slip: Bool }
 
 fn Sightings.is_firm(self) -> Bool { not @endings.is_empty() and not @is_split }
 
@@ -90,14 +107,19 @@ fn sightings(typed: Str) -> Sightings {
   is_split = splits_district(rest)
   has_two_countries = rest.size < part.size and without_country(rest).size < rest.size
   if has_two_countries {
-    return Sightings { endings: [], mentions: mentions(rest), is_split }
+    return Sightings { endings: [], mentions: mentions(rest), is_split, has_slip: false }
   }
 
   if spelling.parse_postcode(rest) is some(whole) {
-    return Sightings { endings: [whole], mentions: [], is_split }
+    return Sightings { endings: [whole], mentions: [], is_split, has_slip: false }
   }
 
-  Sightings { endings: endings(rest), mentions: mentions(rest), is_split }
+  Sightings {
+    endings: endings(rest),
+    mentions: mentions(rest),
+    is_split,
+    has_slip: ends_in_slip(rest),
+  }
 }
 
 // Returns every postcode that the address could be taken to have, so that none is a guess.
@@ -106,7 +128,9 @@ pub fn readings(address: Str) -> List<Postcode> {
 
   // Once a postcode ends some part, none that's seen in any part is passed over. Endings that all
   // split a district only count beside a mention, and then only to make the address ambiguous.
-  spec is_readable = seen.any(part => part.is_firm())
+  // A slip leaves the address with no readings, unless it has several.
+  spec is_readable = (seen.any(part => part.is_firm())
+      and (has_several(seen) or not seen.any(part => part.has_slip)))
     or (seen.any(part => not part.endings.is_empty())
       and seen.any(part => not part.mentions.is_empty())
       and has_several(seen))
@@ -118,6 +142,9 @@ pub fn readings(address: Str) -> List<Postcode> {
   claim if result is [only] {
     seen.any(part => part.endings.has(only) and not part.is_split)
   }
+
+  // No address with a slip is sent anywhere, such as back to its sender.
+  claim if seen.any(part => part.has_slip) { result.size != 1 }
 
   // A postcode that the address repeats is one reading.
   claim every postcode in result { result.count_of(postcode) == 1 }
@@ -141,6 +168,7 @@ pub fn readings(address: Str) -> List<Postcode> {
     if part.is_firm() { found.has(part.endings[0]) }
   }
 
+  if all.size == 1 and parts.any(part => part.has_slip) { return [] }
   is_in_doubt = all.size > 1 and parts.any(part => not part.mentions.is_empty())
   if is_in_doubt or parts.any(part => part.is_firm()) { all } else { [] }
 }

@@ -121,8 +121,8 @@ test "an address that could mean two postcodes gives both" {
   expect found_in("Leeds L S 1 1 5 A B") == "S11 5AB, LS11 5AB"
 }
 
-test "text whose district ends in I or O isn't a second postcode" {
-  expect found_in(each("LS1O 1AA, LS2 7EW", "LS2 7EW; Leeds ls1i 5ab")) == "LS2 7EW"
+test "text whose district ends in I or O isn't a second postcode, but stops the first" {
+  expect found_in(each("LS1O 1AA, LS2 7EW", "LS2 7EW; Leeds ls1i 5ab")) == ""
 }
 
 test "any postcode is found at the end of an address" (postcode: Postcode) {
@@ -234,7 +234,7 @@ test "no address with a slip has one postcode, and an ambiguous one keeps all of
 
 test "a slip that doesn't end a part is overlooked" (meant: Postcode, other: Postcode) {
   for slip in slips_for(meant, " ") + slips_for(meant, "") {
-    for part in ["Unit {slip} Mill", "{slip}S", "{slip} England UK", "REF{slip}"] {
+    for part in ["Unit {slip} Mill", "{slip}SS", "{slip} England UK", "REF{slip}"] {
       expect readings("{part}, Leeds {other}") == [other]
     }
   }

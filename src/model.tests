@@ -148,6 +148,7 @@ pub table Listed | text: Str           | postcodes: Str {
   blank          | " "                 | ""
   header         | "postcode"          | ""
   mistyped_zero  | "LS1O 1AA"          | ""
+  slip_and_other | "LS1 OAA (LS2 5AA)" | ""
   split_district | "Leeds LS11 AA"     | ""
   either         | "LS1 1AA; LS2 5AA"  | "LS1 1AA, LS2 5AA"
   ls1            | "LS1 1AA"           | "LS1 1AA"

@@ -129,6 +129,28 @@ pub fn parse_postcode(text: Str) -> Postcode? {
   postcode_of(without_spaces(normalized(text)))
 }
 
+// The bytes are the postcode's but for an O or an I, after its district's first digit or in place
+// of its sector's digit.
+spec fn is_slip_for(bytes: [u8], postcode: Postcode) -> Bool {
+  meant = postcode_spelling(postcode)
+  first_digit_at = area_spelling(postcode.sector.district.area).size
+  bytes.size == meant.size and bytes != meant and every at, byte in bytes {
+    byte == meant[at] or (byte is 'O' | 'I' and first_digit_at < at < meant.size - 2)
+  }
+}
+
+// The bytes have to be in capitals, and without spaces. A slip is only noticed, never corrected.
+pub fn is_slip(bytes: [u8]) -> Bool {
+  claim result == any meant: Postcode { is_slip_for(bytes, meant) }
+  claim if result { postcode_of(bytes) is none }
+
+  [before, last, sector, _, _] = bytes.last_items(5) else return false
+  var mended = copy bytes
+  if before.is_digit() and last is 'O' | 'I' { mended[bytes.size - 4] = 'A' }
+  if sector is 'O' | 'I' { mended[bytes.size - 3] = '0' }
+  mended != bytes and postcode_of(mended) is not none
+}
+
 // Whether a word of a place may start here. After the area's letters, the first digit starts the
 // district's number, and the last one is the sector's.
 fn can_start_word(plain: [u8], at: Int) -> Bool {
