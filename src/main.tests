@@ -876,3 +876,40 @@ test "changes doesn't count a mistyped postcode as its sender's" with scenarios 
       }
   })
 }
+
+test "a transfer warns that a central London district doesn't cover its lettered ones"
+    with scenarios {
+  with_tool(() => {
+    write_file("file", "City: EC\nNorth: N\n")
+    moved = "City: EC, !EC1-4, !EC2A-Z\nNorth: EC1-4, EC2A-Z, N\n"
+    report = [
+      "warning: EC1 doesn't cover EC1A-Z",
+      "warning: EC3 doesn't cover EC3A-Z",
+      "warning: EC4 doesn't cover EC4A-Z",
+      "served\tEC1-4, EC2A-Z\tCity\tNorth\t-",
+      "1 change",
+      "new lines for: City, North",
+    ].join("\n")
+    command = "transfer file 'EC1-4, EC2A-Z' --to North"
+    expect run_command(command) == CommandResult { stdout: moved, stderr: "{report}{not_saved}\n" }
+    expect run_command("{command} --write") == CommandResult { stderr: "{report}\n" }
+    expect read_file("file") == moved
+  })
+}
+
+test "check warns of a central London district in a range or an exception" with scenarios {
+  with_tool(() => {
+    write_file("file", "City: WC, !WC2\nWest: SW1-20, W1\nOuter: SW, W1A 1\nEast: E1, N1\n")
+    warnings = "warning: SW1 doesn't cover SW1A-Z\nwarning: WC2 doesn't cover WC2A-Z\n"
+    expect run_command("check file", input: "SW1A 1AA\n")
+      == CommandResult { stderr: "{warnings}1 postcode: 1 served, 0 conflicts, 0 gaps\n" }
+
+    // The matching stays as it is, and nothing else warns.
+    expect run_command("assign file", input: "SW1A 1AA\n")
+      == CommandResult { stdout: "served\tSW1A 1AA\tOuter\tSW1A 1AA\n" }
+    expect run_command("changes file file") == CommandResult { stderr: "no changes\n" }
+    expect run_command("check file", input: "") == refused("no postcodes to check")
+    expect run_command("transfer file SW1 --to North")
+      == refused("no territory is called \"North\" (--new starts one)")
+  })
+}
