@@ -913,3 +913,24 @@ test "check warns of a central London district in a range or an exception" with 
       == refused("no territory is called \"North\" (--new starts one)")
   })
 }
+
+test "warnings match the model, for check's whole file and for just a transfer's places" (
+  listed: List<(model.Central, model.Sign)>,
+  first: model.Central,
+  others: List<model.Central>,
+) with scenarios {
+  lines = listed.map(((item, sign)) => "{sign.mark}{item.text}\n")
+  was = "Leeds: LS\n{lines.join("")}"
+  named = [first] + others
+  with_tool(() => {
+    write_file("file", was)
+    warnings = model.warnings(listed.map(((item, _)) => item))
+    expect run_command("check file list")
+      == CommandResult { stderr: "{warnings}1 postcode: 1 served, 0 conflicts, 0 gaps\n" }
+
+    moved = run_command("transfer file '{named.map(item => item.text).join(", ")}' --to Leeds")
+    compared = run_changes(was, moved.stdout)
+    expect moved.exit_code == 0
+    expect moved.stderr.starts_with(model.warnings(named) + compared.stdout + compared.stderr)
+  })
+}

@@ -345,3 +345,38 @@ pub fn dropped(was: Str, plain: Str) -> Dropped {
     message: if parts.is_empty() { "no line needs to change" } else { parts.join("; ") },
   }
 }
+
+// Places in and near the districts that are used only with a letter.
+pub table Central | text: Str {
+  ec              | "EC"
+  ec1             | "EC1"
+  ec2_4           | "EC2-4"
+  ec5_11          | "EC5-11"
+  ec1a            | "EC1A"
+  ec3m_v          | "EC3M-V"
+  ec4_sector      | "EC4 1"
+  ec4_unit        | "EC4M 7RF"
+  e1              | "E1"
+  e1w             | "E1W"
+  sw1_20          | "SW1-20"
+  sw1_sector      | "SW1A 1"
+  sw2a            | "SW2A"
+  w1              | "W1"
+  w1a_b           | "W1A-B"
+  wc0_3           | "WC0-3"
+  wc1             | "WC1"
+  wc2n            | "WC2N"
+}
+
+pub fn warnings(named: [Central]) -> Text {
+  places = named.flat_map(item => members(item.text))
+  var lines = ""
+  for district in ["EC1", "EC2", "EC3", "EC4", "SW1", "W1", "WC1", "WC2"] {
+    has_lettered = places.any(place => place.strip_prefix(district)?.get(0) is some('A'..='Z'))
+    if places.any(place => place == district) and not has_lettered {
+      lines.add("warning: {district} doesn't cover {district}A-Z\n")
+    }
+  }
+
+  lines
+}
