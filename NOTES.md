@@ -28,6 +28,7 @@
 17. A territory is removed only if I gave `--drop-empty` and this transfer emptied its line.
 18. Every territory that's removed is named in the message.
 19. No address with a slip is given a territory, and no slip is corrected.
+20. A warning never changes who serves a postcode.
 
 ## Other rules
 - A sector needs its space: `LS11` is a district, `LS1 1` is a sector, and `LS115` is refused.
@@ -70,5 +71,7 @@
   that change's row leaves the area out, and never says `LS, !LS`.
 - A row's count is plain digits. The summary's numbers have commas and singulars as check's do, as
   in `no changes: 0 of 1 listed postcode`.
+- A transfer warns about central London even if it changes nothing. A command that's refused, such
+  as a check of an empty list, prints no warning.
 - A transfer reads all of its list before it opens the territory file, so a slow list holds up no
   other run.

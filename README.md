@@ -120,11 +120,20 @@ The places are the widest whole ones that changed that way, as in `LS4 0-1, LS4 
 files' whole-area entries alone would make that change, they're the area and its exceptions, as in
 `LS, !LS1-3`. Rows are in the order of their first places.
 
-Summaries go to standard error. The exit code is 1 if assign or check met anything that isn't
-`served`, or if changes printed a `conflict` or a `gap`, or met an unclear line in its list. It's 2
-for a bad argument or a file that can't be used. It's 2 as well for a list that's empty or has only
-blank lines, except in assign, which exits with 0. Unclear lines don't stop a transfer, or change
-its exit code.
+**Central London.** EC1, EC2, EC3, EC4, SW1, W1, WC1 and WC2 are used only with a letter, and `EC1`
+doesn't cover `EC1A`. If a transfer's places, or the territory file given to check, name one of
+these as a district, and name no place in any of its lettered districts, you're warned:
+
+    warning: EC1 doesn't cover EC1A-Z
+
+A range or an exception names a district too. Each is warned of once, in the order above, just
+before check's summary or the transfer's rows. A warning changes nothing else.
+
+Summaries and warnings go to standard error. The exit code is 1 if assign or check met anything that
+isn't `served`, or if changes printed a `conflict` or a `gap`, or met an unclear line in its list.
+It's 2 for a bad argument or a file that can't be used. It's 2 as well for a list that's empty or
+has only blank lines, except in assign, which exits with 0. Unclear lines don't stop a transfer, or
+change its exit code.
 
 ## How sure it is
 

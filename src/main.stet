@@ -5,6 +5,7 @@ import system
 import unicode
 import ./comparison { Comparison }
 import ./entries
+import ./london
 import ./network
 import ./places { Place }
 import ./reports
@@ -151,7 +152,7 @@ fn check(options: Lookup) -> Exit {
   prove audit.is_clean() == all_were_served()
 
   if audit.is_empty() { fail Refusal { message: empty_list } }
-  io.print_error(audit.summary())
+  io.print_error(london.warnings(file.network.named_places()) + audit.summary())
   if audit.is_clean() { :success } else { :findings }
 }
 
@@ -228,9 +229,9 @@ fn transferred(options: Transfer, named: [Place], contents: [u8]) -> Outcome {
   Outcome { text: rewrite.text, summary, files: Comparison(file, now) }
 }
 
-fn Outcome.message(self, list: reports.Listing?) -> Text {
+fn Outcome.message(self, named: [Place], list: reports.Listing?) -> Text {
   report = reports.report_changes(@files, list)
-  "{report.rows}{report.summary}\n{@summary}"
+  "{london.warnings(named)}{report.rows}{report.summary}\n{@summary}"
 }
 
 fn transfer(options: Transfer) -> Exit {
@@ -253,11 +254,11 @@ fn transfer(options: Transfer) -> Exit {
     })
 
     saved = latest else panic("a file isn't updated without being read")
-    io.print_error(saved.message(list))
+    io.print_error(saved.message(named, list))
   } else {
     outcome = transferred(options, named, io.read(path))
     io.with_stdout(print => print(outcome.text))
-    io.print_error("{outcome.message(list)} (not saved without --write)")
+    io.print_error("{outcome.message(named, list)} (not saved without --write)")
   }
 
   :success

@@ -16,7 +16,10 @@ awk 'BEGIN {
 code=0
 "$PROGRAM" check territories postcodes > problems 2> summary || code=$?
 test "$code" -eq 1
-test "$(cat summary)" = "1,800,000 postcodes: 1,782,000 served, 0 conflicts, 18,000 gaps"
+{
+  for d in EC1 EC2 EC3 EC4; do echo "warning: $d doesn't cover ${d}A-Z"; done
+  echo "1,800,000 postcodes: 1,782,000 served, 0 conflicts, 18,000 gaps"
+} | diff - summary
 test "$(wc -l < problems)" -eq 18000
 
 gaps=$(cut -f 2 problems | sed 's/..$//' | uniq | paste -s -d , -)
