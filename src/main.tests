@@ -934,3 +934,15 @@ test "warnings match the model, for check's whole file and for just a transfer's
     expect moved.stderr.starts_with(model.warnings(named) + compared.stdout + compared.stderr)
   })
 }
+
+test "a postcode that ends like an ordinal isn't lost to a later Floor or Avenue" with scenarios {
+  with_tool(() => expect_findings([
+    ("Leeds LS6 2ND. Floor tiles (return to M1 1AA)", "ambiguous\tLS6 2ND, M1 1AA\t-"),
+    ("LS6 4TH|Avenue Road|sender M1 1AA", "ambiguous\tLS6 4TH, M1 1AA\t-"),
+    ("LS6 2ND - Floor tiles (return to M1 1AA)", "ambiguous\tLS6 2ND, M1 1AA\t-"),
+    ("Unit B2 1st  Floor, Leeds LS1 4AP", "served\tLS1 4AP\tLeeds"),
+    ("Unit B2 1st-floor, Leeds LS1 4AP", "served\tLS1 4AP\tLeeds"),
+    ("Flat B2 - 2nd door, Leeds LS1 4AP", "ambiguous\tB2 2ND, LS1 4AP\t-"),
+    ("LS1-4AP (return to M1 1AA)", "ambiguous\tLS1 4AP, M1 1AA\t-"),
+  ]))
+}
