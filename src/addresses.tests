@@ -256,3 +256,29 @@ test "other mistypings are overlooked" {
   )
   expect found_in("{mistyped} (return to M1 1AA)") == "M1 1AA"
 }
+
+// Up to three spaces or marks in a row.
+fn short_gaps() -> List<Text> {
+  marks = " \u{a0}-–.|/:_".char_list().map(mark => "{mark}")
+  pairs = marks.flat_map(first => marks.map(second => first + second))
+  marks + pairs + pairs.flat_map(pair => marks.map(third => pair + third))
+}
+
+test "a postcode is only taken for a floor or an avenue across spaces or a single hyphen" (
+  district: places.District,
+  number: u8,
+  word: u8,
+) {
+  ordinal = ["1st", "2nd", "3rd", "4th", "5th", "6th", "7th", "8th", "9th"][number % 9]
+  noun = ["Floor", "flr.", "Avenue Road", "AVE"][word % 4]
+  for gap in short_gaps() {
+    is_floor = gap == "-" or gap.replace("\u{a0}", " ").trim().is_empty()
+    first: Text = if is_floor { "" } else { "{district} {ordinal.upper_ascii()}, " }
+    expect found_in("Leeds {district} {ordinal}{gap}{noun} (return to M1 1AA)") == "{first}M1 1AA"
+  }
+}
+
+test "a longer word isn't a floor or an avenue" {
+  word = each("Flooring", "Avebury", "Floor2")
+  expect found_in("LS6 2ND{each(" ", "-")}{word} (return to M1 1AA)") == "LS6 2ND, M1 1AA"
+}
