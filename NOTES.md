@@ -44,7 +44,8 @@
 - An address is `ambiguous` if that gives two postcodes, as `Block E N1 9GU` does (N1 or EN1). A
   comma before the postcode settles it.
 - It's `ambiguous` too if a different postcode is anywhere else in it, with its usual space or none,
-  as in `LS9 1AA or LS1 1AA`. A numbered floor or avenue, as in `Unit B2 1st Floor`, isn't one.
+  as in `LS9 1AA or LS1 1AA`. The nouns of a numbered floor or avenue, which isn't one, are `Floor`,
+  `Flr`, `Avenue` and `Ave`.
 - With a split district and no postcode that's enough by itself, a line is `ambiguous` if it has
   another postcode, as `LS14 AP, LS11 5AB West Yorkshire` does. Otherwise it's `unreadable`, as
   `LS11 WY, M62 EB` and `LS14 AP, LS1 4AP West Yorkshire` are.

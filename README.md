@@ -64,6 +64,11 @@ and a line that has one is `unreadable` if it would otherwise get one postcode. 
 Punctuation counts as a second postcode's space, or a slip's. So `LS1-4AP (return to M1 1AA)` is
 `ambiguous`, and so is `Flat B2 - 2nd door, Leeds LS1 4AP`. But `LS1-4AP` alone is `unreadable`.
 
+A numbered floor or avenue, as in `Unit B2 1st Floor`, isn't a second postcode. The ordinal and its
+noun have to be parted by just spaces, or by a single hyphen (`-`), so
+`LS6 2ND. Floor tiles (return to M1 1AA)` is `ambiguous`. Without its full stop, LS6 2ND can't be
+told from a floor, and that line is read as M1 1AA.
+
 **check** reads a list of postcodes in the same way, and prints only the problems, each once.
 
     $ printf 'LS1 4AP\nLS6 1AA\nLS4 2AB\n' | lockers check leeds.txt

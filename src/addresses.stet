@@ -5,6 +5,7 @@ import ./spelling
 
 // Without the carriage return, a list whose lines end in just that would pass for its last address.
 const separators = ascii_set(",;\t\r\"()")
+const word_bytes = ascii_set_where(byte => byte is 'A'..='Z' | '0'..='9')
 const longest_postcode = 7  // Without its space, as in EC1A1BB.
 
 const countries: List<Text> = [
@@ -35,23 +36,28 @@ fn endings(part: Str) -> List<Postcode> {
   found
 }
 
-// Whether the words start like "1ST FLOOR", which after "UNIT B2" only looks like B2 1ST.
-fn is_floor_or_avenue(words: [[u8]]) -> Bool {
-  [ordinal, noun, ..] = words else return false
+fn first_word(text: [u8]) -> [u8] { text[..text.skip(0, word_bytes)] }
+
+// Whether the text starts like "1ST FLOOR" or "1ST-FLOOR", which after "UNIT B2" only looks like
+// B2 1ST. With anything else between the two words, as in "2ND. FLOOR TILES", they're unrelated.
+fn is_floor_or_avenue(text: [u8]) -> Bool {
+  ordinal = first_word(text)
+  after = text[ordinal.size..]
+  noun = first_word(after.strip_prefix("-") else after.trim_start())
   ordinals.any(word => word.bytes == ordinal) and numbered_nouns.any(word => word.bytes == noun)
 }
 
-// Each postcode that's anywhere in `part`, with its usual space or none. Repairing other spacing
-// here would find one in "No 12 St Anne's Rd".
-fn mentions(part: Str) -> List<Postcode> {
-  words = part.bytes
-    .split_where(byte => not byte.is_letter() and not byte.is_digit())
-    .filter(word => not word.is_empty())
-  var found = List<Postcode>()
-  for at, word in words {
-    is_second_half = at > 0 and word.size == 3 and not is_floor_or_avenue(words[at..])
-    spelled = if is_second_half { concat([words[at - 1], word]) } else { copy word }
+// Each postcode that's anywhere in `part`, with its usual space or none. Punctuation counts as that
+// space. Repairing other spacing here would find one in "No 12 St Anne's Rd".
+fn mentions(part: [u8]) -> List<Postcode> {
+  var found = List<Postcode>(), previous = part[..0], rest = part
+  while rest.find_in(word_bytes) is some(start) {
+    word = first_word(rest[start..])
+    is_second_half = word.size == 3 and not is_floor_or_avenue(rest[start..])
+    spelled = if is_second_half { concat([previous, word]) } else { copy word }
     if spelling.postcode_of(spelled) is some(postcode) { found.push(postcode) }
+    previous = word
+    rest = rest[start + word.size..]
   }
 
   found
