@@ -946,3 +946,14 @@ test "a postcode that ends like an ordinal isn't lost to a later Floor or Avenue
     ("LS1-4AP (return to M1 1AA)", "ambiguous\tLS1 4AP, M1 1AA\t-"),
   ]))
 }
+
+test "an initial isn't joined to the postcode after it" with scenarios {
+  with_tool(() => expect_findings([
+    ("Smith, S E1 6AN", "ambiguous\tE1 6AN, SE1 6AN\t-"),
+    ("Smith (s e16an)", "ambiguous\tE1 6AN, SE1 6AN\t-"),
+    ("Smith S, E1 6AN", "served\tE1 6AN\tEast"),
+    ("Smith, SE 1 6AN", "served\tSE1 6AN\tSouth"),
+    ("L S1 4AP", "served\tLS1 4AP\tLeeds"),
+    ("\"L S1 4AP\"", "served\tLS1 4AP\tLeeds"),
+  ]))
+}
