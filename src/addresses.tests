@@ -282,3 +282,30 @@ test "a longer word isn't a floor or an avenue" {
   word = each("Flooring", "Avebury", "Floor2")
   expect found_in("LS6 2ND{each(" ", "-")}{word} (return to M1 1AA)") == "LS6 2ND, M1 1AA"
 }
+
+test "a lone letter is joined to a postcode only if there's nothing else on the line" (
+  initial: places.Letter,
+  drawn: Postcode,
+  is_lower: Bool,
+) {
+  area = drawn.sector.district.area
+  postcode = drawn.text()[area.text().size - 1..]
+  joined = "{Char(initial)}{postcode}"
+  bare = postcode.replace(" ", "")
+  for spelled in [postcode, bare, "{postcode[..1]} {postcode[1..]} UK."] {
+    for space in [" ", "\u{a0} "] {
+      spaced = "{Char(initial)}{space}{spelled}"
+      part: Text = if is_lower { spaced.lower_ascii() } else { spaced }
+      for (open, close) in brackets {
+        expect found_in("{open}{part}{close}\u{a0}") == joined
+        for address in [
+          "Smith{open}{part}{close}",
+          "{open}{part}{close}Smith",
+          "{part}{open}{joined}",
+        ] {
+          expect found_in(address) == "{postcode}, {joined}"
+        }
+      }
+    }
+  }
+}
