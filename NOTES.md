@@ -42,7 +42,7 @@
   if it has several postcodes. A territory file is refused if a line runs on past a CR or any other
   line break, such as a form feed or U+2028.
 - An address is `ambiguous` if that gives two postcodes, as `Block E N1 9GU` does (N1 or EN1). A
-  comma before the postcode settles it.
+  comma just before the postcode settles it, as in `Block E, N1 9GU`.
 - It's `ambiguous` too if a different postcode is anywhere else in it, with its usual space or none,
   as in `LS9 1AA or LS1 1AA`. The nouns of a numbered floor or avenue, which isn't one, are `Floor`,
   `Flr`, `Avenue` and `Ave`.

@@ -44,13 +44,16 @@ the repaired postcode, the territory and the address.
 
 The other statuses are `conflict`, `unreadable` (no postcode) and `ambiguous` (more than one).
 
-An address's spacing is repaired, as in `LS14AP`, `LS115 AB` or `LS1 15AB`, with two limits:
+An address's spacing is repaired, as in `LS14AP`, `LS115 AB` or `LS1 15AB`, with three limits:
+- A space between an area's letters is repaired only if the postcode is the line's only part that
+  isn't blank, as in `L S1 4AP`. Commas and the like set off the parts. Elsewhere the first letter
+  may be an initial, so `Smith, S E1 6AN` is `ambiguous`, and so is `Leeds, L S1 4AP`.
 - If the area's letters are followed by two digits together and then a space, no parcel is sent by a
   reading that splits those digits. So `Leeds LS11 WY` is `unreadable`, and so is `LS14 AP`, even if
   it was typed for LS1 4AP. Such a reading still casts doubt on another postcode, so
   `LS14 AP (return to LS11 5AB)` is `ambiguous`.
 - A second postcode is overlooked if it's both oddly spaced and in the middle of a part of the
-  address, as the first one is in `LS 9 1AA or LS1 1AA`. Commas and the like set off the parts.
+  address, as the first one is in `LS 9 1AA or LS1 1AA`.
 
 A *slip* is text that would be a postcode, with its usual space or none, but for a letter O or I
 after its district's first digit, or in place of its sector's digit, or both. It's never corrected,

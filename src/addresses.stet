@@ -30,7 +30,7 @@ fn endings(part: Str) -> List<Postcode> {
   var found = List<Postcode>(), joined = ""
   for word in reverse words.last_items(longest_postcode) {
     joined = "{word}{joined}"
-    if spelling.parse_postcode(joined) is some(postcode) { found.push(postcode) }
+    if spelling.postcode_of(joined) is some(postcode) { found.push(postcode) }
   }
 
   found
@@ -104,7 +104,7 @@ spec fn has_several(parts: [Sightings]) -> Bool {
   }
 }
 
-fn sightings(typed: Str) -> Sightings {
+fn sightings(typed: Str, is_only_part: Bool) -> Sightings {
   plain = spelling.normalized(typed)
   part = plain.trim().trim_suffix(".").trim_end()
 
@@ -116,7 +116,8 @@ fn sightings(typed: Str) -> Sightings {
     return Sightings { endings: [], mentions: mentions(rest), is_split, has_slip: false }
   }
 
-  if spelling.parse_postcode(rest) is some(whole) {
+  // "L S1 4AP" by itself is LS1 4AP, but the S of "Smith, S E1 6AN" may be an initial.
+  if is_only_part and spelling.parse_postcode(rest) is some(whole) {
     return Sightings { endings: [whole], mentions: [], is_split, has_slip: false }
   }
 
@@ -128,9 +129,15 @@ fn sightings(typed: Str) -> Sightings {
   }
 }
 
+fn sightings_by_part(address: Str) -> List<Sightings> {
+  parts = address.split_in(separators)
+  has_one_part = parts.count(part => not unicode.trim(part).is_empty()) == 1
+  parts.map(part => sightings(part, has_one_part))
+}
+
 // Returns every postcode that the address could be taken to have, so that none is a guess.
 pub fn readings(address: Str) -> List<Postcode> {
-  spec seen = address.split_in(separators).map(part => sightings(part))
+  spec seen = sightings_by_part(address)
 
   // Once a postcode ends some part, none that's seen in any part is passed over. Endings that all
   // split a district only count beside a mention, and then only to make the address ambiguous.
@@ -155,7 +162,7 @@ pub fn readings(address: Str) -> List<Postcode> {
   // A postcode that the address repeats is one reading.
   claim every postcode in result { result.count_of(postcode) == 1 }
 
-  parts = address.split_in(separators).map(part => sightings(part))
+  parts = sightings_by_part(address)
   if parts.all(part => part.endings.is_empty()) { return [] }
   var found = Set<Postcode>()
   for done, part in parts {
