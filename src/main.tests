@@ -957,3 +957,20 @@ test "an initial isn't joined to the postcode after it" with scenarios {
     ("\"L S1 4AP\"", "served\tLS1 4AP\tLeeds"),
   ]))
 }
+
+test "a transfer can fill a line that ends in a stray line break and an odd space" with scenarios {
+  with_tool(() => {
+    for end in ["\r\u{a0}", "\u{c}\u{a0}", "\r\u{b}", "\r\u{85}", "\r\u{2003}", "\u{c}\u{3000}"] {
+      write_file("file", "Central: LS1-6\nNorth:{end}\n")
+      expect run_command("check file list").exit_code == 0
+      expect run_command("transfer file LS1 --to North --write") == CommandResult {
+        stderr: "served\tLS1\tCentral\tNorth\t-\n1 change\nnew lines for: Central, North\n",
+      }
+
+      expect read_file("file") == "Central: LS2-6\nNorth: LS1{end}\n"
+      expect run_command("assign file", input: "LS1 4AP\nLS2 7EW\n") == CommandResult {
+        stdout: "served\tLS1 4AP\tNorth\tLS1 4AP\nserved\tLS2 7EW\tCentral\tLS2 7EW\n",
+      }
+    }
+  })
+}
