@@ -189,3 +189,24 @@ test "however a file is laid out, a transfer succeeds, and keeps what it needn't
     expect new_lines[index].ends_with("\r") == line.ends_with("\r")
   }
 }
+
+// A line may have a stray line break only at either end, and other white space anywhere.
+const line_breaks = "\r\u{b}\u{c}\u{85}\u{2028}\u{2029}"
+const blanks = " \t\u{a0}\u{2003}\u{3000}"
+
+test "whatever white space is in an accepted line, a transfer can fill, change or empty it" {
+  content = each("_A_:", "A:_# x", "A:_L_,_M", "A:_L_# x", "_L_,_M", "L_#", "A:_!_L")
+  name = if content.has(':') { "A" } else { "line 2" }
+  spaces: List<Text> = [""] + (line_breaks + blanks).char_list().map(char => "{char}")
+  for edge in spaces.flat_map(first => spaces.map(second => first + second)) {
+    inside = edge.char_list().filter(char => blanks.contains("{char}")).map(char => "{char}")
+    line = "{edge}{content.replace("_", inside.join(""))}{edge}"
+    for text in ["B: N\n{line}", "B: N\n{line}\n"] {
+      for (area, to) in [("N", name), ("L", "B"), ("N", "New")] {
+        for drop_empty in [false, true] {
+          expect served_by(moved(text, area, to, drop_empty), "{area}1 1AA") == to
+        }
+      }
+    }
+  }
+}
