@@ -29,6 +29,7 @@
 18. Every territory that's removed is named in the message.
 19. No address with a slip is given a territory, and no slip is corrected.
 20. A warning never changes who serves a postcode.
+21. A transfer never crashes on a file that check accepts.
 
 ## Other rules
 - A sector needs its space: `LS11` is a district, `LS1 1` is a sector, and `LS115` is refused.

@@ -191,8 +191,8 @@ it's proved that:
 - A removed territory's name is somewhere in the last message. That it's listed by itself, and isn't
   just part of a longer name, is only tested.
 
-If the check fails, the program stops with exit code 101 and saves nothing. REVIEWS.md has one rare
-file for which it does.
+If the check fails, the program stops with exit code 101 and saves nothing. That it passes for every file
+that check accepts is only tested.
 
 **Only tested, in every command,** are reading and printing:
 - That the right files are read, and that every line of a list is looked at.

@@ -176,7 +176,9 @@ pub fn TerritoryFile.add_empty(edit self, name: Str) -> TerritoryId? {
 fn with_list(typed: Str, name: Str, list: Str) -> Text {
   line = split_line(typed) else panic("a territory's line is never blank")
   label: Text = if line.label is some(written) { "{written}:" } else { "" }
-  padded = line.list.trim_end()
+
+  // A list that's read as blank may hold a stray line break, which has to stay at the line's end.
+  padded = if unicode.trim(line.list).is_empty() { "" } else { line.list.trim_end() }
   padding = padded[..padded.size - padded.trim_start().size]
   tail = typed[label.size + padded.size..]
 
