@@ -162,8 +162,10 @@ change its exit code.
   haven't excepted. If there are none, it's a gap, and if there are several, it's a conflict.
 - **Addresses.** An address gets a territory only if just one postcode is found in it. That postcode
   has to end a part of the address, and not split a district as `LS11 WY` does. If it's found beside
-  a different one, the address is `ambiguous`. Finding the parts and their postcodes, and telling
-  which split a district, are only tested.
+  a different one, the address is `ambiguous`. It gets no territory if a slip is found in it. A run
+  of letters and digits is called a slip just when it's a postcode but for an O or an I where a slip
+  has one, and no such run is read as a postcode. Finding the parts, their postcodes and the run
+  that ends each is only tested. So is telling a split district, a floor or an initial.
 - **Reports.** assign makes a row for each address that it looks up. check makes one for each
   `unreadable` or `ambiguous` line, and for each conflict or gap when it first meets it. It counts
   each such line, and each different postcode once.
@@ -191,15 +193,16 @@ it's proved that:
 - A removed territory's name is somewhere in the last message. That it's listed by itself, and isn't
   just part of a longer name, is only tested.
 
-If the check fails, the program stops with exit code 101 and saves nothing. That it passes for every file
-that check accepts is only tested.
+If the check fails, the program stops with exit code 101 and saves nothing. That it never fails on a
+valid file is only tested.
 
 **Only tested, in every command,** are reading and printing:
 - That the right files are read, and that every line of a list is looked at.
 - Splitting a territory file into lines, names and comments.
 - The order, wording and printing of rows, summaries and messages.
 
-**Also only tested:** that the text which a transfer checked is what it prints or saves; how short
-the new lines are; keeping comments and blank lines; and that a saved file survives a crash or other
-runs at the same time. Each command is also compared with an independent model, and run at the size
-of the whole country, which is 1.8 million postcodes in 3,000 districts.
+**Also only tested:** the warnings about central London; that the text which a transfer checked is
+what it prints or saves; how short the new lines are; keeping comments and blank lines; and that a
+saved file survives a crash or other runs at the same time. Each command is also compared with an
+independent model, and run at the size of the whole country, which is 1.8 million postcodes in 3,000
+districts.
