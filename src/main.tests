@@ -9,12 +9,57 @@ import ./model
 
 const leeds = "Central: LS1-6, LS11 5-9, !LS4 2\nNorth: LS6-8  # since May\n"
 
+// If a district's digits were split or mistyped, its parcels would go to some other territory here.
+const alike_districts = "Central: LS1-6\nSouth: LS10-11\nManchester: M\n"
+const districts_in_area = "South: LS10-11\nOuter: LS\n"
+
+// One of these areas ends in another, and the last is where parcels are sent from.
+const whole_areas = "East: E\nSouth: SE\nLeeds: LS\nManchester: M\n"
+
+const not_saved = " (not saved without --write)"
+
+// The machine starts with two files: "leeds", and a "list" of one postcode that it serves.
 fn with_tool(scene: fn()) {
   scenarios.run(main, autostart: false, files: [("leeds", leeds), ("list", "ls14ap\n")], scene)
 }
 
 fn refused(message: Str) -> CommandResult {
   CommandResult { exit_code: 2, stderr: "lockers: {message}\n" }
+}
+
+// Gives assign a list that isn't wholly served. Each address has the first three columns of its
+// row.
+fn expect_findings(file: Str, findings: [(Str, Str)]) {
+  write_file("file", file)
+  input = findings.map(((address, _)) => "{address}\n").join("")
+  rows = findings.map(((address, finding)) => "{finding}\t{address}\n").join("")
+  expect run_command("assign file", input: input) == CommandResult { exit_code: 1, stdout: rows }
+}
+
+// What check says of a list whose only line is unclear.
+fn only_unclear(row: Str) -> CommandResult {
+  stderr = "0 postcodes: 0 served, 0 conflicts, 0 gaps; 1 line with no clear postcode\n"
+  CommandResult { exit_code: 1, stdout: "{row}\n", stderr }
+}
+
+// Expects a transfer to print the new file, and then with --write to save the same one.
+fn expect_transfer(was: Str, arguments: Str, now: Str, messages: [Str]) {
+  write_file("file", was)
+  command = "transfer file {arguments}"
+  report = messages.join("\n")
+  expect run_command(command) == CommandResult { stdout: now, stderr: "{report}{not_saved}\n" }
+  expect read_file("file") == was
+  expect run_command("{command} --write") == CommandResult { stderr: "{report}\n" }
+  expect read_file("file") == now
+}
+
+// Also expects both files to be left as they were.
+fn run_changes(was: Str, now: Str) -> CommandResult {
+  write_file("old", was)
+  write_file("new", now)
+  compared = run_command("changes old new")
+  expect read_file("old") == was and read_file("new") == now
+  compared
 }
 
 test "assign reads a file or standard input" with scenarios {
@@ -27,18 +72,13 @@ test "assign reads a file or standard input" with scenarios {
 }
 
 test "assign gives each address a row, and exits with 1 unless all are served" with scenarios {
-  with_tool(() => {
-    rows = [
-      "conflict\tLS6 1AA\tCentral, North\t1 Otley Rd, LS6 1AA\n",
-      "gap\tLS10 1AA\t-\tLS101AA\n",
-      "unreadable\t-\t-\tLeeds\n",
-      "ambiguous\tLS1 1AA, LS7 1AA\t-\tLS1 1AA; LS7 1AA\n",
-      "served\tLS7 1AA\tNorth\tLS7 1AA\n",
-    ]
-    input = "1 Otley Rd, LS6 1AA\nLS101AA\nLeeds\nLS1 1AA; LS7 1AA\nLS7 1AA\n"
-    expect run_command("assign leeds", input: input)
-      == CommandResult { exit_code: 1, stdout: rows.join("") }
-  })
+  with_tool(() => expect_findings(leeds, [
+    ("1 Otley Rd, LS6 1AA", "conflict\tLS6 1AA\tCentral, North"),
+    ("LS101AA", "gap\tLS10 1AA\t-"),
+    ("Leeds", "unreadable\t-\t-"),
+    ("LS1 1AA; LS7 1AA", "ambiguous\tLS1 1AA, LS7 1AA\t-"),
+    ("LS7 1AA", "served\tLS7 1AA\tNorth"),
+  ]))
 }
 
 test "odd bytes in an address don't hide its postcode, or reach the terminal" with scenarios {
@@ -109,11 +149,8 @@ test "an empty list fails check, but not assign" with scenarios {
 
 test "a carriage return with no line feed hides neither a gap nor a territory" with scenarios {
   with_tool(() => {
-    expect run_command("check leeds", input: "LS9 1AA\rLS1 1AA") == CommandResult {
-      exit_code: 1,
-      stdout: "ambiguous\tLS9 1AA, LS1 1AA\t-\tline 1: LS9 1AA\u{fffd}LS1 1AA\n",
-      stderr: "0 postcodes: 0 served, 0 conflicts, 0 gaps; 1 line with no clear postcode\n",
-    }
+    expect run_command("check leeds", input: "LS9 1AA\rLS1 1AA")
+      == only_unclear("ambiguous\tLS9 1AA, LS1 1AA\t-\tline 1: LS9 1AA\u{fffd}LS1 1AA")
 
     write_file("old", "Outer: LS # the rest\rCentral: LS1\r")
     expect run_command("assign old list")
@@ -124,30 +161,24 @@ test "a carriage return with no line feed hides neither a gap nor a territory" w
 test "a postcode with words after it isn't passed over for another" with scenarios {
   with_tool(() => {
     address = "2 Mill St, Leeds LS7 1AA West Yorkshire (return to LS1 4AP)"
-    expect run_command("assign leeds", input: address)
-      == CommandResult { exit_code: 1, stdout: "ambiguous\tLS7 1AA, LS1 4AP\t-\t{address}\n" }
-    expect run_command("check leeds", input: "LS9 1AA or LS1 1AA") == CommandResult {
-      exit_code: 1,
-      stdout: "ambiguous\tLS9 1AA, LS1 1AA\t-\tline 1: LS9 1AA or LS1 1AA\n",
-      stderr: "0 postcodes: 0 served, 0 conflicts, 0 gaps; 1 line with no clear postcode\n",
-    }
+    expect_findings(leeds, [(address, "ambiguous\tLS7 1AA, LS1 4AP\t-")])
+    expect run_command("check leeds", input: "LS9 1AA or LS1 1AA")
+      == only_unclear("ambiguous\tLS9 1AA, LS1 1AA\t-\tline 1: LS9 1AA or LS1 1AA")
   })
 }
 
-const after_move = "Central: LS1-6, LS11 5-9, !LS4 2-3\nNorth: LS4 3, LS6-8  # since May\n"
-const move_report = "served\tLS4 3\tCentral\tNorth\t-\n1 change\nnew lines for: Central, North"
-
 test "transfer prints the new file, and saves it only with --write" with scenarios {
   with_tool(() => {
-    expect run_command("transfer leeds 'ls4 3' --to north")
-      == CommandResult { stdout: after_move, stderr: "{move_report} (not saved without --write)\n" }
+    moved = "Central: LS1-6, LS11 5-9, !LS4 2-3\nNorth: LS4 3, LS6-8  # since May\n"
+    for arguments in ["'ls4 3' --to north", "'LS4 3' --to North"] {
+      expect_transfer(leeds, arguments, moved, [
+        "served\tLS4 3\tCentral\tNorth\t-",
+        "1 change",
+        "new lines for: Central, North",
+      ])
 
-    expect read_file("leeds") == leeds
-
-    saving = "transfer leeds 'LS4 3' --to North --write"
-    expect run_command(saving) == CommandResult { stderr: "{move_report}\n" }
-    expect run_command(saving) == CommandResult { stderr: "no changes\nno line needs to change\n" }
-    expect read_file("leeds") == after_move
+      expect_transfer(moved, arguments, moved, ["no changes", "no line needs to change"])
+    }
   })
 }
 
@@ -182,35 +213,51 @@ test "a refused transfer leaves the file alone" with scenarios {
   })
 }
 
+const spacing_hint = " (check its spaces: a comma may be missing)"
+
+// Expects the file's second line to stop assign, check and transfer.
+fn expect_line_refused(file: Str, message: Str) {
+  write_file("bad", file)
+  transfer = "transfer bad LS2 --to South"
+  for command in ["assign bad list", "check bad list", transfer, "{transfer} --write"] {
+    expect run_command(command) == refused("bad:2: {message}")
+  }
+
+  expect read_file("bad") == file
+}
+
+// Expects the entry to be refused among a transfer's places, and as a line's claim or exception.
+fn expect_entry_refused(typed: Str, fault: entries.Fault, hint: Str = "") {
+  message = "\"{typed}\" {fault.advice}{hint}"
+  for start in ["", "LS5, "] {
+    for saving in ["", " --write"] {
+      expect run_command("transfer leeds '{start}{typed}' --to North{saving}") == refused(message)
+    }
+  }
+
+  expect read_file("leeds") == leeds
+  for start in ["", "LS10-11, ", "LS10-11, !", "LS, !"] {
+    expect_line_refused("Outer: LS\nSouth: {start}{typed}\n", message)
+  }
+}
+
 test "a name with a comma is refused, since a row would show it as two" with scenarios {
   with_tool(() => {
     expect run_command("transfer leeds LS6 --to 'Leeds, North' --new --write")
       == refused(territories.name_rule)
     expect read_file("leeds") == leeds
 
-    write_file("bad", "LS1, LS2  # no name, so: fine\nLeeds,North: LS6\n")
-    for command in ["assign bad list", "check bad list", "transfer bad LS1 --to 'line 1'"] {
-      expect run_command(command) == refused("bad:2: {territories.name_rule}")
-    }
+    expect_line_refused("LS1, LS2  # no name, so: fine\nLeeds,North: LS6\n", territories.name_rule)
   })
 }
 
-const spacing_hint = " (check its spaces: a comma may be missing)"
-const south = "South: LS10-11\nOuter: LS\n"
-
 test "assign can't read an O for a zero, or an I for a one, at a district's end" with scenarios {
-  with_tool(() => {
-    write_file("south", south)
-    rows = [
-      "unreadable\t-\t-\t9 Low Rd, Leeds LS1O 1AA\n",
-      "served\tLS10 1AA\tSouth\t9 Low Rd, Leeds LS10 1AA\n",
-      "unreadable\t-\t-\tls1i5ab\n",
-      "served\tLS11 5AB\tSouth\tLS11 5AB\n",
-    ]
-    input = "9 Low Rd, Leeds LS1O 1AA\n9 Low Rd, Leeds LS10 1AA\nls1i5ab\nLS11 5AB\n"
-    expect run_command("assign south", input: input)
-      == CommandResult { exit_code: 1, stdout: rows.join("") }
-  })
+  with_tool(() => expect_findings(districts_in_area, [
+    ("9 Low Rd, Leeds LS1O 1AA", "unreadable\t-\t-"),
+    ("9 Low Rd, Leeds LS10 1AA", "served\tLS10 1AA\tSouth"),
+    ("ls1i5ab", "unreadable\t-\t-"),
+    ("LS11 5AB", "served\tLS11 5AB\tSouth"),
+  ]))
 }
 
 test "check reads an I or an O in an area or the final letters, but not a district" with scenarios {
@@ -233,34 +280,12 @@ test "check reads an I or an O in an area or the final letters, but not a distri
 test "a district that ends in I or O is refused in a territory's line or a transfer"
     with scenarios {
   with_tool(() => {
-    for (typed, fault) in [
-      ("LS2O", entries.Fault.not_a_place),
-      ("LS1O 4", :not_a_place),
-      ("ls1i 5ab", :not_a_place),
-      ("LS1 O", :not_a_place),
-      ("EC1O-Z", :not_a_place),
-      ("EC1A-I", :not_a_range),
-    ] {
-      message = "\"{typed}\" {fault.advice}{if typed == "LS1 O" { spacing_hint } else { "" }}"
-      write_file("south", south)
-      expect run_command("transfer south '{typed}' --to South") == refused(message)
-      expect run_command("transfer south '{typed}' --to South --write") == refused(message)
-      expect read_file("south") == south
-
-      for mark in ["", "!"] {
-        bad = "Outer: LS\nSouth: LS10-11, {mark}{typed}\n"
-        write_file("bad", bad)
-        for command in [
-          "assign bad list",
-          "check bad list",
-          "transfer bad LS2 --to South --write",
-        ] {
-          expect run_command(command) == refused("bad:2: {message}")
-        }
-
-        expect read_file("bad") == bad
-      }
+    for typed in ["LS2O", "LS1O 4", "ls1i 5ab", "EC1O-Z"] {
+      expect_entry_refused(typed, :not_a_place)
     }
+
+    expect_entry_refused("LS1 O", :not_a_place, spacing_hint)
+    expect_entry_refused("EC1A-I", :not_a_range)
   })
 }
 
@@ -278,39 +303,16 @@ test "a transfer's new lines step over I and O" with scenarios {
   })
 }
 
-const three = "Central: LS1-6\nSouth: LS10-11\nManchester: M\n"
-
 test "a missing comma or a stray space never makes a different place" with scenarios {
   with_tool(() => {
-    for (typed, fault) in [
-      ("LS11 BD", entries.Fault.not_a_place),
-      ("B S1", :not_a_place),
-      ("E1 W", :not_a_place),
-      ("LS1 2 3", :not_a_place),
-      ("LS11 5 AB", :not_a_place),
-      ("EC1 A", :not_a_place),
-      ("LS1 15AB", :not_a_place),
-      ("EC1 A-C", :not_a_place),
-      ("LS1 1AA-LS11 BD", :not_a_range),
-      ("LS1 1AA-B D", :not_a_range),
+    for typed in [
+      "LS11 BD", "B S1", "E1 W", "LS1 2 3", "LS11 5 AB", "EC1 A", "LS1 15AB", "EC1 A-C",
     ] {
-      message = "\"{typed}\" {fault.advice}{spacing_hint}"
-      write_file("three", three)
-      for saving in ["", " --write"] {
-        expect run_command("transfer three 'LS5, {typed}' --to South{saving}") == refused(message)
-      }
+      expect_entry_refused(typed, :not_a_place, spacing_hint)
+    }
 
-      expect read_file("three") == three
-
-      for start in ["", "LS, !"] {
-        bad = "Central: LS1-6\nSouth: {start}{typed}\n"
-        write_file("bad", bad)
-        for command in ["assign bad list", "check bad list", "transfer bad M --to South --write"] {
-          expect run_command(command) == refused("bad:2: {message}")
-        }
-
-        expect read_file("bad") == bad
-      }
+    for typed in ["LS1 1AA-LS11 BD", "LS1 1AA-B D"] {
+      expect_entry_refused(typed, :not_a_range, spacing_hint)
     }
   })
 }
@@ -327,9 +329,7 @@ test "spaces are allowed before a number, and around a dash, a comma or a !" wit
 
 test "an address in LS11 isn't sent to LS1" with scenarios {
   with_tool(() => {
-    write_file("three", three)
-    var input = "", rows = ""
-    for (address, finding) in [
+    expect_findings(alike_districts, [
       ("Leeds LS11 WY", "unreadable\t-\t-"),
       ("Services, M62 EB", "unreadable\t-\t-"),
       ("LS14 AP", "unreadable\t-\t-"),
@@ -340,17 +340,10 @@ test "an address in LS11 isn't sent to LS1" with scenarios {
       ("LS11 5 AB", "served\tLS11 5AB\tSouth"),
       ("LS14 AP, LS1 4AP", "served\tLS1 4AP\tCentral"),
       ("LS14 AP (return to LS11 5AB)", "ambiguous\tLS1 4AP, LS11 5AB\t-"),
-    ] {
-      input.add("{address}\n")
-      rows.add("{finding}\t{address}\n")
-    }
+    ])
 
-    expect run_command("assign three", input: input) == CommandResult { exit_code: 1, stdout: rows }
-    expect run_command("check three", input: "Leeds LS11 WY") == CommandResult {
-      exit_code: 1,
-      stdout: "unreadable\t-\t-\tline 1: Leeds LS11 WY\n",
-      stderr: "0 postcodes: 0 served, 0 conflicts, 0 gaps; 1 line with no clear postcode\n",
-    }
+    expect run_command("check file", input: "Leeds LS11 WY")
+      == only_unclear("unreadable\t-\t-\tline 1: Leeds LS11 WY")
   })
 }
 
@@ -441,20 +434,9 @@ test "as the model reads the new lines, a transfer moves just what it names" (
   })
 }
 
-const central_north = "Central: LS1-6, LS11 5-9, !LS4 2\nNorth: LS6-8\n"
-
-// Also expects both files to be left as they were.
-fn run_changes(was: Str, now: Str) -> CommandResult {
-  write_file("old", was)
-  write_file("new", now)
-  compared = run_command("changes old new")
-  expect read_file("old") == was and read_file("new") == now
-  compared
-}
-
 test "changes prints a row for each way that postcodes changed" with scenarios {
   with_tool(() => {
-    expect run_changes(central_north, "Central: LS1-4, LS11 5-9, !LS4 2-3\nNorth: LS4 3, LS5-8\n")
+    expect run_changes(leeds, "Central: LS1-4, LS11 5-9, !LS4 2-3\nNorth: LS4 3, LS5-8\n")
       == CommandResult {
         stdout: "served\tLS4 3, LS5\tCentral\tNorth\t-\nserved\tLS6\tCentral, North\tNorth\t-\n",
         stderr: "2 changes\n",
@@ -493,8 +475,8 @@ test "changes names the file that can't be used" with scenarios {
   with_tool(() => {
     bad = "Central: LS1-6\nNorth: LS8-7\n"
     reason = "\"LS8-7\" {entries.Fault.not_a_range.advice}"
-    expect run_changes(central_north, bad) == refused("new:2: {reason}")
-    expect run_changes(bad, central_north) == refused("old:2: {reason}")
+    expect run_changes(leeds, bad) == refused("new:2: {reason}")
+    expect run_changes(bad, leeds) == refused("old:2: {reason}")
     for operands in ["x leeds", "leeds x"] {
       expect run_command("changes {operands}") == refused("x: no such file or folder")
     }
@@ -583,10 +565,9 @@ test "changes matches the model, whatever the order of the lines and the case of
 
 test "transfer --list counts what moves, and an unclear line doesn't stop it" with scenarios {
   with_tool(() => {
-    write_file("file", central_north)
-    command = "transfer file 'LS5-6, LS4 3, LS7' --to North"
+    command = "transfer leeds 'LS5-6, LS4 3, LS7' --to North"
     input = "postcode\nLS4 3AA\nLS5 1AA\nLS6 1AA\nLS7 1AA\n"
-    moved = "Central: LS1-4, LS11 5-9, !LS4 2-3\nNorth: LS4 3, LS5-8\n"
+    moved = "Central: LS1-4, LS11 5-9, !LS4 2-3\nNorth: LS4 3, LS5-8  # since May\n"
     report = [
       "served\tLS4 3, LS5\tCentral\tNorth\t2",
       "served\tLS6\tCentral, North\tNorth\t1",
@@ -594,11 +575,11 @@ test "transfer --list counts what moves, and an unclear line doesn't stop it" wi
       "new lines for: Central, North",
     ].join("\n")
     expect run_command("{command} --list -", input: input)
-      == CommandResult { stdout: moved, stderr: "{report} (not saved without --write)\n" }
+      == CommandResult { stdout: moved, stderr: "{report}{not_saved}\n" }
 
     write_file("list", input)
     expect run_command("{command} --list list --write") == CommandResult { stderr: "{report}\n" }
-    expect read_file("file") == moved
+    expect read_file("leeds") == moved
   })
 }
 
@@ -639,41 +620,42 @@ test "a transfer that can't be saved prints no rows" with scenarios {
   })
 }
 
-test "a transfer's rows are about the text that it replaced, if the file is edited meanwhile"
-    with scenarios {
-  with_tool(() => {
-    var givers = Set<Text>()
-    for operation in 1..=30 {
-      write_file("leeds", "Central: LS1-2\nNorth:\n")
-      (moved, edited) = sim.pause_at_file_operation(
-        operation,
-        1m,
-        () => run_command("{Concurrent.give.arguments} --list list"),
-        _ => write_file("leeds", "East: LS1-2\nNorth:\n"),
-      )
+// Someone else replaces the text `was` with `edited` while a transfer runs. If the transfer sees
+// that, it saves `saved` and says `report`. Otherwise it says `old_report`.
+data Interruption { was: Str, edited: Str, saved: Str, report: Str, old_report: Str }
 
-      if operation == 30 { expect edited is none }  // So no operation was left out.
-      giver = if read_file("leeds") == "East: LS2\nNorth: LS1\n" { "East" } else { "Central" }
-      summary = "1 change: 1 of 1 listed postcode\nnew lines for: {giver}, North\n"
-      expect moved == CommandResult { stderr: "served\tLS1\t{giver}\tNorth\t1\n{summary}" }
-      givers.add(giver)
-    }
+// Makes the edit at each of the command's file operations, and expects both endings to occur.
+fn expect_either_ending(command: Str, interruption: Interruption) {
+  var endings = Set<Bool>()
+  for operation in 1..=30 {
+    write_file("leeds", interruption.was)
+    (moved, edited) = sim.pause_at_file_operation(
+      operation,
+      1m,
+      () => run_command(command),
+      _ => write_file("leeds", interruption.edited),
+    )
 
-    expect givers.size == 2
-  })
+    if operation == 30 { expect edited is none }  // So no operation was left out.
+    saw_edit = read_file("leeds") == interruption.saved
+    report = if saw_edit { interruption.report } else { interruption.old_report }
+    expect moved == CommandResult { stderr: report }
+    endings.add(saw_edit)
+  }
+
+  expect endings.size == 2
 }
 
-const not_saved = " (not saved without --write)"
-
-// Runs a transfer with --drop-empty, and expects it to print, and then save, the same new file.
-fn expect_drop(was: Str, arguments: Str, now: Str, messages: [Str]) {
-  write_file("file", was)
-  command = "transfer file {arguments} --drop-empty"
-  report = messages.join("\n")
-  expect run_command(command) == CommandResult { stdout: now, stderr: "{report}{not_saved}\n" }
-  expect read_file("file") == was
-  expect run_command("{command} --write") == CommandResult { stderr: "{report}\n" }
-  expect read_file("file") == now
+test "a transfer's rows are about the text that it replaced, if the file is edited meanwhile"
+    with scenarios {
+  summary = "1 change: 1 of 1 listed postcode"
+  with_tool(() => expect_either_ending("{Concurrent.give.arguments} --list list", Interruption {
+    was: "Central: LS1-2\nNorth:\n",
+    edited: "East: LS1-2\nNorth:\n",
+    saved: "East: LS2\nNorth: LS1\n",
+    report: "served\tLS1\tEast\tNorth\t1\n{summary}\nnew lines for: East, North\n",
+    old_report: "served\tLS1\tCentral\tNorth\t1\n{summary}\nnew lines for: Central, North\n",
+  }))
 }
 
 test "--drop-empty removes the lines that the transfer empties, and names them" with scenarios {
@@ -690,7 +672,7 @@ test "--drop-empty removes the lines that the transfer empties, and names them" 
 
       """
     now = "# Leeds\nNorth:   LS  # Moortown\n\n# the ring road\nSpare:\nBradford: BD1-15\n"
-    expect_drop(was, "LS --to North", now, [
+    expect_transfer(was, "LS --to North --drop-empty", now, [
       "served\tLS, !LS1-3, !LS4 0-1, !LS4 3-9, !LS5-8, !LS28-29\tOuter\tNorth\t-",
       "served\tLS1-3, LS4 0-1, LS4 3-9, LS5-6\tCentral\tNorth\t-",
       "served\tLS28\tBradford\tNorth\t-",
@@ -699,29 +681,36 @@ test "--drop-empty removes the lines that the transfer empties, and names them" 
       "new lines for: North, Bradford; removed: Central, Outer",
     ])
 
-    expect_drop("North: LS6-8\nCentral: LS1-6", "LS1-6 --to North", "North: LS1-8\n", [
-      "served\tLS1-5\tCentral\tNorth\t-",
-      "served\tLS6\tNorth, Central\tNorth\t-",
-      "2 changes",
-      "new lines for: North; removed: Central",
-    ])
+    expect_transfer(
+      "North: LS6-8\nCentral: LS1-6",
+      "LS1-6 --to North --drop-empty",
+      "North: LS1-8\n",
+      [
+        "served\tLS1-5\tCentral\tNorth\t-",
+        "served\tLS6\tNorth, Central\tNorth\t-",
+        "2 changes",
+        "new lines for: North; removed: Central",
+      ],
+    )
   })
 }
 
 test "with no new lines, the message only names what was removed" with scenarios {
   with_tool(() => {
-    expect_drop(
+    expect_transfer(
       "Outer: LS\r\nCentral: LS1\r\nBradford: BD1-15\r\n",
-      "LS1 --to Outer",
+      "LS1 --to Outer --drop-empty",
       "Outer: LS\r\nBradford: BD1-15\r\n",
       ["served\tLS1\tCentral\tOuter\t-", "1 change", "removed: Central"],
     )
 
     // Central served nothing, so no row shows that it's gone.
-    expect_drop("Central: LS1\nNorth: LS1 0-9\n", "LS1 --to North", "North: LS1\n", [
-      "no changes",
-      "new lines for: North; removed: Central",
-    ])
+    expect_transfer(
+      "Central: LS1\nNorth: LS1 0-9\n",
+      "LS1 --to North --drop-empty",
+      "North: LS1\n",
+      ["no changes", "new lines for: North; removed: Central"],
+    )
   })
 }
 
@@ -740,7 +729,7 @@ test "--drop-empty makes no difference if nothing is emptied" with scenarios {
       ) == CommandResult { stdout: "Central: LS6\nSpare:\nNorth: LS1-5, LS7-8\n", stderr: report }
     }
 
-    expect_drop("Spare:\nLS1", "LS1 --to 'line 2'", "Spare:\nLS1", [
+    expect_transfer("Spare:\nLS1", "LS1 --to 'line 2' --drop-empty", "Spare:\nLS1", [
       "no changes",
       "no line needs to change",
     ])
@@ -750,9 +739,9 @@ test "--drop-empty makes no difference if nothing is emptied" with scenarios {
 test "a removed territory is gone, and none goes without --drop-empty" with scenarios {
   with_tool(() => {
     write_file("list", "LS1 4AP\nLS6 2AB\nLS7 1AA\n")
-    expect_drop(
+    expect_transfer(
       "Central: LS1-6\nNorth: LS7-8\n",
-      "LS1-6 --to City --new --list list",
+      "LS1-6 --to City --new --list list --drop-empty",
       "North: LS7-8\nCity: LS1-6\n",
       [
         "served\tLS1-6\tCentral\tCity\t2",
@@ -772,11 +761,16 @@ test "a removed territory is gone, and none goes without --drop-empty" with scen
 
 test "no postcode changes hands because a line with no name moved up" with scenarios {
   with_tool(() => {
-    expect_drop("LS1\nM1\nNorth: LS2\n", "LS1 --to North", "line 2: M1\nNorth: LS1-2\n", [
-      "served\tLS1\tline 1\tNorth\t-",
-      "1 change",
-      "new lines for: line 2, North; removed: line 1",
-    ])
+    expect_transfer(
+      "LS1\nM1\nNorth: LS2\n",
+      "LS1 --to North --drop-empty",
+      "line 2: M1\nNorth: LS1-2\n",
+      [
+        "served\tLS1\tline 1\tNorth\t-",
+        "1 change",
+        "new lines for: line 2, North; removed: line 1",
+      ],
+    )
 
     expect run_command("transfer file LS1 --to 'line 1'")
       == refused("no territory is called \"line 1\" (--new starts one)")
@@ -805,32 +799,22 @@ test "however a file is laid out, --drop-empty matches the model, and changes no
     expected = model.dropped(was, plain.stdout)
     printed = plain.stderr.lines()
     rows = printed[..printed.size - 1].join("\n")
-    expect_drop(was, "'{places}' --to {to}", expected.text, [rows, expected.message])
+    expect_transfer(was, "'{places}' --to {to} --drop-empty", expected.text, [
+      rows,
+      expected.message,
+    ])
   })
 }
 
 test "a line isn't dropped if it's given another entry while the transfer runs" with scenarios {
-  with_tool(() => {
-    var endings = Set<Text>()
-    for operation in 1..=30 {
-      write_file("leeds", "Central: LS1\nNorth: LS6-8\n")
-      (moved, edited) = sim.pause_at_file_operation(
-        operation,
-        1m,
-        () => run_command(Concurrent.close.arguments),
-        _ => write_file("leeds", "Central: LS1\nNorth: LS6-9\n"),
-      )
-
-      if operation == 30 { expect edited is none }  // So no operation was left out.
-      is_kept = read_file("leeds") == "Central: LS1, LS6-8\nNorth: LS9\n"
-      ending = if is_kept { ", North" } else { "; removed: North" }
-      report = "served\tLS6-8\tNorth\tCentral\t-\n1 change\nnew lines for: Central{ending}\n"
-      expect moved == CommandResult { stderr: report }
-      endings.add(ending)
-    }
-
-    expect endings.size == 2
-  })
+  changes = "served\tLS6-8\tNorth\tCentral\t-\n1 change"
+  with_tool(() => expect_either_ending(Concurrent.close.arguments, Interruption {
+    was: "Central: LS1\nNorth: LS6-8\n",
+    edited: "Central: LS1\nNorth: LS6-9\n",
+    saved: "Central: LS1, LS6-8\nNorth: LS9\n",
+    report: "{changes}\nnew lines for: Central, North\n",
+    old_report: "{changes}\nnew lines for: Central; removed: North\n",
+  }))
 }
 
 test "transfer's help describes --drop-empty" with scenarios {
@@ -840,19 +824,8 @@ test "transfer's help describes --drop-empty" with scenarios {
   })
 }
 
-const four = "East: E\nSouth: SE\nLeeds: LS\nManchester: M\n"
-
-// Gives assign a list that isn't wholly served. Each address has the first three columns of its
-// row.
-fn expect_findings(findings: [(Str, Str)]) {
-  write_file("four", four)
-  input = findings.map(((address, _)) => "{address}\n").join("")
-  rows = findings.map(((address, finding)) => "{finding}\t{address}\n").join("")
-  expect run_command("assign four", input: input) == CommandResult { exit_code: 1, stdout: rows }
-}
-
 test "a mistyped postcode doesn't send a parcel back to its sender" with scenarios {
-  with_tool(() => expect_findings([
+  with_tool(() => expect_findings(whole_areas, [
     ("LS1O 1AA (return to M1 1AA)", "unreadable\t-\t-"),
     ("LS1 OAP (return to M1 1AA)", "unreadable\t-\t-"),
     ("M1 1AA; Leeds ls1iiaa UK.", "unreadable\t-\t-"),
@@ -880,20 +853,15 @@ test "changes doesn't count a mistyped postcode as its sender's" with scenarios 
 test "a transfer warns that a central London district doesn't cover its lettered ones"
     with scenarios {
   with_tool(() => {
-    write_file("file", "City: EC\nNorth: N\n")
     moved = "City: EC, !EC1-4, !EC2A-Z\nNorth: EC1-4, EC2A-Z, N\n"
-    report = [
+    expect_transfer("City: EC\nNorth: N\n", "'EC1-4, EC2A-Z' --to North", moved, [
       "warning: EC1 doesn't cover EC1A-Z",
       "warning: EC3 doesn't cover EC3A-Z",
       "warning: EC4 doesn't cover EC4A-Z",
       "served\tEC1-4, EC2A-Z\tCity\tNorth\t-",
       "1 change",
       "new lines for: City, North",
-    ].join("\n")
-    command = "transfer file 'EC1-4, EC2A-Z' --to North"
-    expect run_command(command) == CommandResult { stdout: moved, stderr: "{report}{not_saved}\n" }
-    expect run_command("{command} --write") == CommandResult { stderr: "{report}\n" }
-    expect read_file("file") == moved
+    ])
   })
 }
 
@@ -936,7 +904,7 @@ test "warnings match the model, for check's whole file and for just a transfer's
 }
 
 test "a postcode that ends like an ordinal isn't lost to a later Floor or Avenue" with scenarios {
-  with_tool(() => expect_findings([
+  with_tool(() => expect_findings(whole_areas, [
     ("Leeds LS6 2ND. Floor tiles (return to M1 1AA)", "ambiguous\tLS6 2ND, M1 1AA\t-"),
     ("LS6 4TH|Avenue Road|sender M1 1AA", "ambiguous\tLS6 4TH, M1 1AA\t-"),
     ("LS6 2ND - Floor tiles (return to M1 1AA)", "ambiguous\tLS6 2ND, M1 1AA\t-"),
@@ -948,7 +916,7 @@ test "a postcode that ends like an ordinal isn't lost to a later Floor or Avenue
 }
 
 test "an initial isn't joined to the postcode after it" with scenarios {
-  with_tool(() => expect_findings([
+  with_tool(() => expect_findings(whole_areas, [
     ("Smith, S E1 6AN", "ambiguous\tE1 6AN, SE1 6AN\t-"),
     ("Smith (s e16an)", "ambiguous\tE1 6AN, SE1 6AN\t-"),
     ("Smith S, E1 6AN", "served\tE1 6AN\tEast"),
