@@ -1,45 +1,32 @@
-// These tests run the real main on a simulated machine.
+// What the tests in commands/ share, and the tests of what all commands have in common. They run
+// the real main on a simulated machine.
+import sim
 import server/scenarios {
   CommandResult, check_all_or_nothing, check_concurrent, read_file, run_command, start_command,
   write_file,
 }
-
-import sim
 import ./model
 
-const leeds = "Central: LS1-6, LS11 5-9, !LS4 2\nNorth: LS6-8  # since May\n"
-
-// If a district's digits were split or mistyped, its parcels would go to some other territory here.
-const alike_districts = "Central: LS1-6\nSouth: LS10-11\nManchester: M\n"
-const districts_in_area = "South: LS10-11\nOuter: LS\n"
-
-// One of these areas ends in another, and the last is where parcels are sent from.
-const whole_areas = "East: E\nSouth: SE\nLeeds: LS\nManchester: M\n"
+pub const leeds = "Central: LS1-6, LS11 5-9, !LS4 2\nNorth: LS6-8  # since May\n"
 
 const not_saved = " (not saved without --write)"
 
 // The machine starts with two files: "leeds", and a "list" of one postcode that it serves.
-fn with_tool(scene: fn()) {
+pub fn with_tool(scene: fn()) {
   scenarios.run(main, autostart: false, files: [("leeds", leeds), ("list", "ls14ap\n")], scene)
 }
 
-fn refused(message: Str) -> CommandResult {
+pub fn refused(message: Str) -> CommandResult {
   CommandResult { exit_code: 2, stderr: "lockers: {message}\n" }
 }
 
 // Gives assign a list that isn't wholly served. Each address has the first three columns of its
 // row.
-fn expect_findings(file: Str, findings: [(Str, Str)]) {
+pub fn expect_findings(file: Str, findings: [(Str, Str)]) {
   write_file("file", file)
   input = findings.map(((address, _)) => "{address}\n").join("")
   rows = findings.map(((address, finding)) => "{finding}\t{address}\n").join("")
   expect run_command("assign file", input: input) == CommandResult { exit_code: 1, stdout: rows }
-}
-
-// What check says of a list whose only line is unclear.
-fn only_unclear(row: Str) -> CommandResult {
-  stderr = "0 postcodes: 0 served, 0 conflicts, 0 gaps; 1 line with no clear postcode\n"
-  CommandResult { exit_code: 1, stdout: "{row}\n", stderr }
 }
 
 // Expects a transfer to print the new file, and then with --write to save the same one.
@@ -62,32 +49,6 @@ fn run_changes(was: Str, now: Str) -> CommandResult {
   compared
 }
 
-test "assign reads a file or standard input" with scenarios {
-  with_tool(() => {
-    served = CommandResult { stdout: "served\tLS1 4AP\tCentral\tls14ap\n" }
-    expect run_command("assign leeds list") == served
-    expect run_command("assign leeds", input: "\u{feff}ls14ap\r\n \r\n\u{a0}\n") == served
-    expect run_command("assign leeds -", input: "ls14ap") == served
-  })
-}
-
-test "assign gives each address a row, and exits with 1 unless all are served" with scenarios {
-  with_tool(() => expect_findings(leeds, [
-    ("1 Otley Rd, LS6 1AA", "conflict\tLS6 1AA\tCentral, North"),
-    ("LS101AA", "gap\tLS10 1AA\t-"),
-    ("Leeds", "unreadable\t-\t-"),
-    ("LS1 1AA; LS7 1AA", "ambiguous\tLS1 1AA, LS7 1AA\t-"),
-    ("LS7 1AA", "served\tLS7 1AA\tNorth"),
-  ]))
-}
-
-test "odd bytes in an address don't hide its postcode, or reach the terminal" with scenarios {
-  with_tool(() => {
-    expect run_command("assign leeds", input: concat(["Caf", [0xe9, 0x1b], "\tLS1 4AP"]))
-      == CommandResult { stdout: "served\tLS1 4AP\tCentral\tCaf\u{fffd}\u{fffd} LS1 4AP\n" }
-  })
-}
-
 test "a file that can't be used is named" with scenarios {
   with_tool(() => {
     expect run_command("assign x list") == refused("x: no such file or folder")
@@ -106,64 +67,6 @@ test "a reader that goes away ends the tool with 141" with scenarios {
     process = start_command("assign leeds list")
     process.close_output()
     expect process.wait_for_exit(1m) == 141
-  })
-}
-
-test "check reports each conflict and gap once, and each line that it can't read" with scenarios {
-  with_tool(() => {
-    write_file("list", "postcode\nLS1 4AP\nls61aa\n\nLS4 2AB\nLS6 1AA\nls14ap\nLS10 1AA\n")
-    rows = [
-      "unreadable\t-\t-\tline 1: postcode\n",
-      "conflict\tLS6 1AA\tCentral, North\tline 3: ls61aa\n",
-      "gap\tLS4 2AB\t-\tline 5: LS4 2AB\n",
-      "gap\tLS10 1AA\t-\tline 8: LS10 1AA\n",
-    ]
-    expect run_command("check leeds list") == CommandResult {
-      exit_code: 1,
-      stdout: rows.join(""),
-      stderr: "4 postcodes: 1 served, 1 conflict, 2 gaps; 1 line with no clear postcode\n",
-    }
-  })
-}
-
-test "check passes only a list that's wholly served" with scenarios {
-  with_tool(() => {
-    expect run_command("check leeds list")
-      == CommandResult { stderr: "1 postcode: 1 served, 0 conflicts, 0 gaps\n" }
-    for line in ["LS6 1AA", "LS9 1AA", "Leeds", "LS1 1AA, LS2 1AA"] {
-      expect run_command("check leeds", input: line).exit_code == 1
-    }
-  })
-}
-
-test "an empty list fails check, but not assign" with scenarios {
-  with_tool(() => {
-    for empty in ["", "\n  \n", "\u{feff}\r\n\t\u{a0}"] {
-      write_file("list", empty)
-      expect run_command("check leeds list") == refused("no postcodes to check")
-      expect run_command("check leeds", input: empty) == refused("no postcodes to check")
-      expect run_command("assign leeds list") == CommandResult {}
-    }
-  })
-}
-
-test "a carriage return with no line feed hides neither a gap nor a territory" with scenarios {
-  with_tool(() => {
-    expect run_command("check leeds", input: "LS9 1AA\rLS1 1AA")
-      == only_unclear("ambiguous\tLS9 1AA, LS1 1AA\t-\tline 1: LS9 1AA\u{fffd}LS1 1AA")
-
-    write_file("old", "Outer: LS # the rest\rCentral: LS1\r")
-    expect run_command("assign old list")
-      == refused("old:1: a line has to end in a line feed, and not just a carriage return")
-  })
-}
-
-test "a postcode with words after it isn't passed over for another" with scenarios {
-  with_tool(() => {
-    address = "2 Mill St, Leeds LS7 1AA West Yorkshire (return to LS1 4AP)"
-    expect_findings(leeds, [(address, "ambiguous\tLS7 1AA, LS1 4AP\t-")])
-    expect run_command("check leeds", input: "LS9 1AA or LS1 1AA")
-      == only_unclear("ambiguous\tLS9 1AA, LS1 1AA\t-\tline 1: LS9 1AA or LS1 1AA")
   })
 }
 
@@ -251,32 +154,6 @@ test "a name with a comma is refused, since a row would show it as two" with sce
   })
 }
 
-test "assign can't read an O for a zero, or an I for a one, at a district's end" with scenarios {
-  with_tool(() => expect_findings(districts_in_area, [
-    ("9 Low Rd, Leeds LS1O 1AA", "unreadable\t-\t-"),
-    ("9 Low Rd, Leeds LS10 1AA", "served\tLS10 1AA\tSouth"),
-    ("ls1i5ab", "unreadable\t-\t-"),
-    ("LS11 5AB", "served\tLS11 5AB\tSouth"),
-  ]))
-}
-
-test "check reads an I or an O in an area or the final letters, but not a district" with scenarios {
-  with_tool(() => {
-    write_file("mixed", "Mixed: M20, SO14, OX1, IP1, EC1A-Z\n")
-    rows = [
-      "unreadable\t-\t-\tline 1: M2O 2AB\n",
-      "unreadable\t-\t-\tline 7: EC1O 1AA\n",
-      "gap\tMI4 5AB\t-\tline 8: MI4 5AB\n",
-    ]
-    input = "M2O 2AB\nM20 2AB\nSO14 1AA\nOX1 1AA\nIP1 1IO\nEC1P 1AA\nEC1O 1AA\nMI4 5AB\n"
-    expect run_command("check mixed", input: input) == CommandResult {
-      exit_code: 1,
-      stdout: rows.join(""),
-      stderr: "6 postcodes: 5 served, 0 conflicts, 1 gap; 2 lines with no clear postcode\n",
-    }
-  })
-}
-
 test "a district that ends in I or O is refused in a territory's line or a transfer"
     with scenarios {
   with_tool(() => {
@@ -327,26 +204,6 @@ test "spaces are allowed before a number, and around a dash, a comma or a !" wit
   })
 }
 
-test "an address in LS11 isn't sent to LS1" with scenarios {
-  with_tool(() => {
-    expect_findings(alike_districts, [
-      ("Leeds LS11 WY", "unreadable\t-\t-"),
-      ("Services, M62 EB", "unreadable\t-\t-"),
-      ("LS14 AP", "unreadable\t-\t-"),
-      ("ls 10 ab, UK", "unreadable\t-\t-"),
-      ("LS14AP", "served\tLS1 4AP\tCentral"),
-      ("Leeds LS115 AB", "served\tLS11 5AB\tSouth"),
-      ("LS1 15AB", "served\tLS11 5AB\tSouth"),
-      ("LS11 5 AB", "served\tLS11 5AB\tSouth"),
-      ("LS14 AP, LS1 4AP", "served\tLS1 4AP\tCentral"),
-      ("LS14 AP (return to LS11 5AB)", "ambiguous\tLS1 4AP, LS11 5AB\t-"),
-    ])
-
-    expect run_command("check file", input: "Leeds LS11 WY")
-      == only_unclear("unreadable\t-\t-\tline 1: Leeds LS11 WY")
-  })
-}
-
 table Concurrent | arguments: Str {
   assign         | "assign leeds list"
   give           | "transfer leeds LS1 --to North --write"
@@ -364,49 +221,6 @@ test "two commands at once act as if one ran after the other" (
 
 test "whatever fails, the file is the old one or the new one" with scenarios {
   with_tool(() => check_all_or_nothing(each(Concurrent.give, Concurrent.close).arguments))
-}
-
-test "assign and check match the model" (lines: model.Lines) with scenarios {
-  file = model.file_text(lines)
-  var rows = "", problems = ""
-  for index, postcode in model.world() {
-    servers = model.servers(file, postcode)
-    rows.add(model.row(postcode, servers, postcode))
-    if servers.size != 1 {
-      problems.add(model.row(postcode, servers, "line {index + 1}: {postcode}"))
-    }
-  }
-
-  for index, typed in model.mistyped {
-    rows.add(model.unreadable_row(typed))
-    problems.add(model.unreadable_row("line {model.world().size + index + 1}: {typed}"))
-  }
-
-  with_tool(() => {
-    write_file("file", file)
-    write_file("list", (model.world() + model.mistyped).join("\n"))
-    expect run_command("assign file list").stdout == rows
-    expect run_command("check file list").stdout == problems
-  })
-}
-
-test "rows, counts and exit codes match the model, with repeats and unclear lines in any order" (
-  lines: model.Lines,
-  list: List<model.Listed>,
-) with scenarios {
-  file = model.file_text(lines)
-  report = model.report(file, list)
-  with_tool(() => {
-    write_file("file", file)
-    write_file("list", list.map(line => line.text).join("\n"))
-    expect run_command("assign file list")
-      == CommandResult { exit_code: report.assign_code, stdout: report.rows }
-    expect run_command("check file list") == CommandResult {
-      exit_code: report.check_code,
-      stdout: report.problems,
-      stderr: report.summary,
-    }
-  })
 }
 
 test "as the model reads the new lines, a transfer moves just what it names" (
@@ -824,32 +638,6 @@ test "transfer's help describes --drop-empty" with scenarios {
   })
 }
 
-test "a mistyped postcode doesn't send a parcel back to its sender" with scenarios {
-  with_tool(() => expect_findings(whole_areas, [
-    ("LS1O 1AA (return to M1 1AA)", "unreadable\t-\t-"),
-    ("LS1 OAP (return to M1 1AA)", "unreadable\t-\t-"),
-    ("M1 1AA; Leeds ls1iiaa UK.", "unreadable\t-\t-"),
-    ("LS1O 1AA, LS10 1AA", "unreadable\t-\t-"),
-    ("LS1O 1AA, LS1 4AP, M1 1AA", "ambiguous\tLS1 4AP, M1 1AA\t-"),
-    ("Unit B2 Old Mill, Leeds LS1 4AP", "served\tLS1 4AP\tLeeds"),
-    ("Leeds LS1 4AP (9am to 5pm)", "served\tLS1 4AP\tLeeds"),
-    ("Leeds LS1 4AP, if no one", "served\tLS1 4AP\tLeeds"),
-  ]))
-}
-
-test "changes doesn't count a mistyped postcode as its sender's" with scenarios {
-  with_tool(() => {
-    write_file("old", "Leeds: LS\nManchester: M\n")
-    write_file("new", "Leeds: LS, M1\nManchester: M\n")
-    expect run_command("changes old new -", input: "LS1 OAP (return to M1 1AA)\nM1 2AB\n")
-      == CommandResult {
-        exit_code: 1,
-        stdout: "served\tM1\tManchester\tLeeds\t1\n",
-        stderr: "1 change: 1 of 1 listed postcode; 1 line with no clear postcode\n",
-      }
-  })
-}
-
 test "a transfer warns that a central London district doesn't cover its lettered ones"
     with scenarios {
   with_tool(() => {
@@ -901,29 +689,6 @@ test "warnings match the model, for check's whole file and for just a transfer's
     expect moved.exit_code == 0
     expect moved.stderr.starts_with(model.warnings(named) + compared.stdout + compared.stderr)
   })
-}
-
-test "a postcode that ends like an ordinal isn't lost to a later Floor or Avenue" with scenarios {
-  with_tool(() => expect_findings(whole_areas, [
-    ("Leeds LS6 2ND. Floor tiles (return to M1 1AA)", "ambiguous\tLS6 2ND, M1 1AA\t-"),
-    ("LS6 4TH|Avenue Road|sender M1 1AA", "ambiguous\tLS6 4TH, M1 1AA\t-"),
-    ("LS6 2ND - Floor tiles (return to M1 1AA)", "ambiguous\tLS6 2ND, M1 1AA\t-"),
-    ("Unit B2 1st  Floor, Leeds LS1 4AP", "served\tLS1 4AP\tLeeds"),
-    ("Unit B2 1st-floor, Leeds LS1 4AP", "served\tLS1 4AP\tLeeds"),
-    ("Flat B2 - 2nd door, Leeds LS1 4AP", "ambiguous\tB2 2ND, LS1 4AP\t-"),
-    ("LS1-4AP (return to M1 1AA)", "ambiguous\tLS1 4AP, M1 1AA\t-"),
-  ]))
-}
-
-test "an initial isn't joined to the postcode after it" with scenarios {
-  with_tool(() => expect_findings(whole_areas, [
-    ("Smith, S E1 6AN", "ambiguous\tE1 6AN, SE1 6AN\t-"),
-    ("Smith (s e16an)", "ambiguous\tE1 6AN, SE1 6AN\t-"),
-    ("Smith S, E1 6AN", "served\tE1 6AN\tEast"),
-    ("Smith, SE 1 6AN", "served\tSE1 6AN\tSouth"),
-    ("L S1 4AP", "served\tLS1 4AP\tLeeds"),
-    ("\"L S1 4AP\"", "served\tLS1 4AP\tLeeds"),
-  ]))
 }
 
 test "a transfer can fill a line that ends in a stray line break and an odd space" with scenarios {
