@@ -30,7 +30,7 @@ pub fn expect_findings(file: Str, findings: [(Str, Str)]) {
 }
 
 // Expects a transfer to print the new file, and then with --write to save the same one.
-fn expect_transfer(was: Str, arguments: Str, now: Str, messages: [Str]) {
+pub fn expect_transfer(was: Str, arguments: Str, now: Str, messages: [Str]) {
   write_file("file", was)
   command = "transfer file {arguments}"
   report = messages.join("\n")
@@ -41,7 +41,7 @@ fn expect_transfer(was: Str, arguments: Str, now: Str, messages: [Str]) {
 }
 
 // Also expects both files to be left as they were.
-fn run_changes(was: Str, now: Str) -> CommandResult {
+pub fn run_changes(was: Str, now: Str) -> CommandResult {
   write_file("old", was)
   write_file("new", now)
   compared = run_command("changes old new")
@@ -116,94 +116,6 @@ test "a refused transfer leaves the file alone" with scenarios {
   })
 }
 
-const spacing_hint = " (check its spaces: a comma may be missing)"
-
-// Expects the file's second line to stop assign, check and transfer.
-fn expect_line_refused(file: Str, message: Str) {
-  write_file("bad", file)
-  transfer = "transfer bad LS2 --to South"
-  for command in ["assign bad list", "check bad list", transfer, "{transfer} --write"] {
-    expect run_command(command) == refused("bad:2: {message}")
-  }
-
-  expect read_file("bad") == file
-}
-
-// Expects the entry to be refused among a transfer's places, and as a line's claim or exception.
-fn expect_entry_refused(typed: Str, fault: entries.Fault, hint: Str = "") {
-  message = "\"{typed}\" {fault.advice}{hint}"
-  for start in ["", "LS5, "] {
-    for saving in ["", " --write"] {
-      expect run_command("transfer leeds '{start}{typed}' --to North{saving}") == refused(message)
-    }
-  }
-
-  expect read_file("leeds") == leeds
-  for start in ["", "LS10-11, ", "LS10-11, !", "LS, !"] {
-    expect_line_refused("Outer: LS\nSouth: {start}{typed}\n", message)
-  }
-}
-
-test "a name with a comma is refused, since a row would show it as two" with scenarios {
-  with_tool(() => {
-    expect run_command("transfer leeds LS6 --to 'Leeds, North' --new --write")
-      == refused(territories.name_rule)
-    expect read_file("leeds") == leeds
-
-    expect_line_refused("LS1, LS2  # no name, so: fine\nLeeds,North: LS6\n", territories.name_rule)
-  })
-}
-
-test "a district that ends in I or O is refused in a territory's line or a transfer"
-    with scenarios {
-  with_tool(() => {
-    for typed in ["LS2O", "LS1O 4", "ls1i 5ab", "EC1O-Z"] {
-      expect_entry_refused(typed, :not_a_place)
-    }
-
-    expect_entry_refused("LS1 O", :not_a_place, spacing_hint)
-    expect_entry_refused("EC1A-I", :not_a_range)
-  })
-}
-
-test "a transfer's new lines step over I and O" with scenarios {
-  with_tool(() => {
-    write_file("london", "City: EC1A-Z\nWest: W1A\n")
-    split = run_command("transfer london 'EC1J, EC1N' --to West")
-    expect split.exit_code == 0
-    expect split.stdout == "City: EC1A-H, EC1K-M, EC1P-Z\nWest: EC1J, EC1N, W1A\n"
-
-    write_file("london", "City: EC1M-N, W1H\nWest: EC1P-R, W1J-K\n")
-    joined = run_command("transfer london 'EC1P, W1J' --to City")
-    expect joined.exit_code == 0
-    expect joined.stdout == "City: EC1M-P, W1H-J\nWest: EC1Q-R, W1K\n"
-  })
-}
-
-test "a missing comma or a stray space never makes a different place" with scenarios {
-  with_tool(() => {
-    for typed in [
-      "LS11 BD", "B S1", "E1 W", "LS1 2 3", "LS11 5 AB", "EC1 A", "LS1 15AB", "EC1 A-C",
-    ] {
-      expect_entry_refused(typed, :not_a_place, spacing_hint)
-    }
-
-    for typed in ["LS1 1AA-LS11 BD", "LS1 1AA-B D"] {
-      expect_entry_refused(typed, :not_a_range, spacing_hint)
-    }
-  })
-}
-
-test "spaces are allowed before a number, and around a dash, a comma or a !" with scenarios {
-  with_tool(() => {
-    central = "Central: LS 1 - 6 , ! LS4 2\n"
-    write_file("spaced", "{central}North: LS7\n")
-    moved = run_command("transfer spaced 'ls 11  5, LS124AB, LS13 1AB - AD, EC1A - C' --to North")
-    expect moved.exit_code == 0
-    expect moved.stdout == "{central}North: EC1A-C, LS7, LS11 5, LS12 4AB, LS13 1AB-AD\n"
-  })
-}
-
 table Concurrent | arguments: Str {
   assign         | "assign leeds list"
   give           | "transfer leeds LS1 --to North --write"
@@ -245,135 +157,6 @@ test "as the model reads the new lines, a transfer moves just what it names" (
 
       before = moved.stdout
     }
-  })
-}
-
-test "changes prints a row for each way that postcodes changed" with scenarios {
-  with_tool(() => {
-    expect run_changes(leeds, "Central: LS1-4, LS11 5-9, !LS4 2-3\nNorth: LS4 3, LS5-8\n")
-      == CommandResult {
-        stdout: "served\tLS4 3, LS5\tCentral\tNorth\t-\nserved\tLS6\tCentral, North\tNorth\t-\n",
-        stderr: "2 changes\n",
-      }
-
-    west = "West: LS1 0-8, LS1 9AA-ZZ, LS10 1AB-AD, EC1H-J, EC1"
-    rows = [
-      "served\tEC1\t-\tWest\t-\n",
-      "served\tEC1H-J, LS1, LS10 1AB-AD\tCity\tWest\t-\n",
-      "served\tM1\tline 2\tline 3\t-\n",
-    ]
-    expect run_changes(
-      "City: EC1A-Z, LS1, LS10\nM1\n",
-      "City: EC1A-G, EC1K-Z, LS1, LS10\n{west}\nM1\n",
-    ) == CommandResult { stdout: rows.join(""), stderr: "3 changes\n" }
-  })
-}
-
-test "changes exits with 1 for a new gap or conflict, but not for one that was there"
-    with scenarios {
-  with_tool(() => {
-    tidied = "# tidied\nnorth: LS7 0-9, LS3\nCENTRAL: LS1-4, LS7, !LS4\nSpare:\n"
-    expect run_changes("Central: LS1-3\nNorth: LS3, LS7\n", tidied)
-      == CommandResult { stderr: "no changes\n" }
-    expect run_changes("A: LS1-2", "A: LS1")
-      == CommandResult { exit_code: 1, stdout: "gap\tLS2\tA\t-\t-\n", stderr: "1 change\n" }
-    expect run_changes("A: M\nB: M\nC: M", "c: M\na: M") == CommandResult {
-      exit_code: 1,
-      stdout: "conflict\tM\tA, B, C\tc, a\t-\n",
-      stderr: "1 change\n",
-    }
-  })
-}
-
-test "changes names the file that can't be used" with scenarios {
-  with_tool(() => {
-    bad = "Central: LS1-6\nNorth: LS8-7\n"
-    reason = "\"LS8-7\" {entries.Fault.not_a_range.advice}"
-    expect run_changes(leeds, bad) == refused("new:2: {reason}")
-    expect run_changes(bad, leeds) == refused("old:2: {reason}")
-    for operands in ["x leeds", "leeds x"] {
-      expect run_command("changes {operands}") == refused("x: no such file or folder")
-    }
-  })
-}
-
-test "changes counts each listed postcode once" with scenarios {
-  with_tool(() => {
-    write_file("old", "Central: LS1-6, LS11 5-9\nSouth: LS10-11\n")
-    write_file("new", "South: LS10-11\nCentral: LS1-5, LS11\n")
-    write_file("list", "LS1 1AA\nLS6 2AB\nLS11 5AB\n2 Mill St, Leeds ls115ab\n\nLS11 9ZZ\nM1 1AA\n")
-    rows = [
-      "gap\tLS6\tCentral\t-\t1\n",
-      "conflict\tLS11 0-4\tSouth\tSouth, Central\t0\n",
-      "conflict\tLS11 5-9\tCentral\tSouth, Central\t2\n",
-    ]
-    expect run_command("changes old new list") == CommandResult {
-      exit_code: 1,
-      stdout: rows.join(""),
-      stderr: "3 changes: 3 of 5 listed postcodes\n",
-    }
-  })
-}
-
-test "an unclear line counts in no row, and makes changes exit with 1" with scenarios {
-  with_tool(() => {
-    write_file(
-      "old",
-      "Central: LS1-6, !LS4 2\nNorth: LS7-8\nOuter: LS, !LS29\nBradford: BD1-15, LS28\n",
-    )
-    write_file("new", "Central:\nNorth: LS\nOuter:\nBradford: BD1-15\n")
-    input = "postcode\nLS4 2AB\nLS10 1AA\nLS1 4AP\nLS7 1AA\nLS28 5AA\nLS29 1AA or LS1 1AA\n"
-    rows = [
-      "served\tLS, !LS1-3, !LS4 0-1, !LS4 3-9, !LS5-8, !LS28-29\tOuter\tNorth\t2\n",
-      "served\tLS1-3, LS4 0-1, LS4 3-9, LS5-6\tCentral\tNorth\t1\n",
-      "served\tLS28\tBradford\tNorth\t1\n",
-      "served\tLS29\t-\tNorth\t0\n",
-    ]
-    expect run_command("changes old new -", input: input) == CommandResult {
-      exit_code: 1,
-      stdout: rows.join(""),
-      stderr: "4 changes: 4 of 5 listed postcodes; 2 lines with no clear postcode\n",
-    }
-  })
-}
-
-test "changes reads a list only if it's given one, and refuses an empty one" with scenarios {
-  with_tool(() => {
-    expect run_command("changes leeds leeds", input: "postcode")
-      == CommandResult { stderr: "no changes\n" }
-    expect run_command("changes leeds leeds list", input: "postcode")
-      == CommandResult { stderr: "no changes: 0 of 1 listed postcode\n" }
-
-    write_file("blank", "\n \n")
-    for list in ["blank", "-"] {
-      expect run_command("changes leeds blank {list}") == refused("no postcodes to check")
-    }
-
-    expect run_command("changes leeds blank x") == refused("x: no such file or folder")
-  })
-}
-
-test "changes matches the model, whatever the order of the lines and the case of their names" (
-  lines: model.Lines,
-  edits: model.Lines,
-  keeps_entries: [Bool; 3],
-  first: model.Listed,
-  others: List<model.Listed>,
-) with scenarios {
-  var edited = copy edits
-  for at, keeps in keeps_entries {
-    if keeps { edited[at].extend(lines[at]) }
-  }
-
-  was = model.file_text(lines)
-  now = model.file_text(edited).upper_ascii().lines().reversed().join("\n")
-  list = [first] + others
-  expected = model.changes(was, now, list)
-  with_tool(() => {
-    write_file("old", was)
-    write_file("new", now)
-    expect run_command("changes old new -", input: list.map(line => line.text).join("\n"))
-      == CommandResult { exit_code: expected.code, stdout: expected.rows, stderr: expected.summary }
   })
 }
 
@@ -635,59 +418,6 @@ test "transfer's help describes --drop-empty" with scenarios {
   with_tool(() => {
     help = run_command("transfer --help").stdout
     expect help.lines().any(line => line.contains("--drop-empty") and line.contains("no entries"))
-  })
-}
-
-test "a transfer warns that a central London district doesn't cover its lettered ones"
-    with scenarios {
-  with_tool(() => {
-    moved = "City: EC, !EC1-4, !EC2A-Z\nNorth: EC1-4, EC2A-Z, N\n"
-    expect_transfer("City: EC\nNorth: N\n", "'EC1-4, EC2A-Z' --to North", moved, [
-      "warning: EC1 doesn't cover EC1A-Z",
-      "warning: EC3 doesn't cover EC3A-Z",
-      "warning: EC4 doesn't cover EC4A-Z",
-      "served\tEC1-4, EC2A-Z\tCity\tNorth\t-",
-      "1 change",
-      "new lines for: City, North",
-    ])
-  })
-}
-
-test "check warns of a central London district in a range or an exception" with scenarios {
-  with_tool(() => {
-    write_file("file", "City: WC, !WC2\nWest: SW1-20, W1\nOuter: SW, W1A 1\nEast: E1, N1\n")
-    warnings = "warning: SW1 doesn't cover SW1A-Z\nwarning: WC2 doesn't cover WC2A-Z\n"
-    expect run_command("check file", input: "SW1A 1AA\n")
-      == CommandResult { stderr: "{warnings}1 postcode: 1 served, 0 conflicts, 0 gaps\n" }
-
-    // The matching stays as it is, and nothing else warns.
-    expect run_command("assign file", input: "SW1A 1AA\n")
-      == CommandResult { stdout: "served\tSW1A 1AA\tOuter\tSW1A 1AA\n" }
-    expect run_command("changes file file") == CommandResult { stderr: "no changes\n" }
-    expect run_command("check file", input: "") == refused("no postcodes to check")
-    expect run_command("transfer file SW1 --to North")
-      == refused("no territory is called \"North\" (--new starts one)")
-  })
-}
-
-test "warnings match the model, for check's whole file and for just a transfer's places" (
-  listed: List<(model.Central, model.Sign)>,
-  first: model.Central,
-  others: List<model.Central>,
-) with scenarios {
-  lines = listed.map(((item, sign)) => "{sign.mark}{item.text}\n")
-  was = "Leeds: LS\n{lines.join("")}"
-  named = [first] + others
-  with_tool(() => {
-    write_file("file", was)
-    warnings = model.warnings(listed.map(((item, _)) => item))
-    expect run_command("check file list")
-      == CommandResult { stderr: "{warnings}1 postcode: 1 served, 0 conflicts, 0 gaps\n" }
-
-    moved = run_command("transfer file '{named.map(item => item.text).join(", ")}' --to Leeds")
-    compared = run_changes(was, moved.stdout)
-    expect moved.exit_code == 0
-    expect moved.stderr.starts_with(model.warnings(named) + compared.stdout + compared.stderr)
   })
 }
 
