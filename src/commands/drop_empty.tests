@@ -123,6 +123,21 @@ test "no postcode changes hands because a line with no name moved up" with scena
   })
 }
 
+test "a line that's named as it moves up keeps its indent, entries and comment" with scenarios {
+  with_tool(
+    () => expect_transfer(
+      "LS1\n  m3,m2 # keep\nNorth:\tLS2 # since May\n",
+      "LS1 --to north --drop-empty",
+      "  line 2: m3,m2 # keep\nNorth:\tLS1-2 # since May\n",
+      [
+        "served\tLS1\tline 1\tNorth\t-",
+        "1 change",
+        "new lines for: line 2, North; removed: line 1",
+      ],
+    )
+  )
+}
+
 test "however a file is laid out, --drop-empty matches the model, and changes no row" (
   lines: [model.LaidOut; 4],
   closing: u8,

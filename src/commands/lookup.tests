@@ -22,6 +22,19 @@ test "assign gives each address a row, and exits with 1 unless all are served" w
   ]))
 }
 
+test "the most specific entry wins, and an exception binds only its own line" with scenarios {
+  file = "Central: LS1-6, !LS4 2\nOuter: LS\nCampus: LS2 9, LS4 2AB\nLS4\n"
+  with_tool(() => expect_findings(file, [
+    ("LS1 4AP", "served\tLS1 4AP\tCentral"),
+    ("LS2 9JT", "served\tLS2 9JT\tCampus"),
+    ("LS4 1AA", "conflict\tLS4 1AA\tCentral, line 4"),
+    ("LS4 2AA", "served\tLS4 2AA\tline 4"),
+    ("LS4 2AB", "served\tLS4 2AB\tCampus"),
+    ("LS10 1AA", "served\tLS10 1AA\tOuter"),
+    ("L1 1AA", "gap\tL1 1AA\t-"),
+  ]))
+}
+
 test "odd bytes in an address don't hide its postcode, or reach the terminal" with scenarios {
   with_tool(() => {
     expect run_command("assign leeds", input: concat(["Caf", [0xe9, 0x1b], "\tLS1 4AP"]))
@@ -42,6 +55,24 @@ test "check reports each conflict and gap once, and each line that it can't read
       exit_code: 1,
       stdout: rows.join(""),
       stderr: "4 postcodes: 1 served, 1 conflict, 2 gaps; 1 line with no clear postcode\n",
+    }
+  })
+}
+
+test "check counts a repeated postcode once, but a repeated unclear line each time" with scenarios {
+  with_tool(() => {
+    write_file("file", "Central: LS1-6\nNorth: LS6-8\n")
+    input = "LS6 1AA\n\nls61aa\nLS9 1AA\nLeeds\nLeeds\nLS1 4AP\n1 Low Rd, LS9 1AA\n"
+    rows = [
+      "conflict\tLS6 1AA\tCentral, North\tline 1: LS6 1AA\n",
+      "gap\tLS9 1AA\t-\tline 4: LS9 1AA\n",
+      "unreadable\t-\t-\tline 5: Leeds\n",
+      "unreadable\t-\t-\tline 6: Leeds\n",
+    ]
+    expect run_command("check file", input: input) == CommandResult {
+      exit_code: 1,
+      stdout: rows.join(""),
+      stderr: "3 postcodes: 1 served, 1 conflict, 1 gap; 2 lines with no clear postcode\n",
     }
   })
 }

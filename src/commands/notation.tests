@@ -91,3 +91,10 @@ test "a name with a comma is refused, since a row would show it as two" with sce
     expect_line_refused("LS1, LS2  # no name, so: fine\nLeeds,North: LS6\n", territories.name_rule)
   })
 }
+
+test "a name that's used twice is refused, whatever its case" with scenarios {
+  with_tool(() => {
+    write_file("bad", "North: LS6-8\n\nnorth: LS9\n")
+    expect run_command("check bad list") == refused("bad:3: \"north\" is already on line 1")
+  })
+}

@@ -25,6 +25,33 @@ test "transfer --new starts a territory" with scenarios {
   })
 }
 
+test "a transfer keeps a file's layout, and names a line that it empties" with scenarios {
+  with_tool(
+    () => expect_transfer(
+      "\u{feff}A :  LS1-2  # x\r\nLS3 # y\r\n# end",
+      "LS2-3 --to B --new",
+      "\u{feff}A :  LS1  # x\r\nline 2: # y\r\n# end\r\nB: LS2-3\r\n",
+      [
+        "served\tLS2\tA\tB\t-",
+        "served\tLS3\tline 2\tB\t-",
+        "2 changes",
+        "new lines for: A, line 2, B",
+      ],
+    )
+  )
+}
+
+test "a district's last sector is written as the whole district" with scenarios {
+  with_tool(
+    () => expect_transfer(
+      "A: LS3-4, !LS4 0-8\nB: LS4 0-8\n",
+      "'LS4 9' --to B",
+      "A: LS3\nB: LS4\n",
+      ["served\tLS4 9\tA\tB\t-", "1 change", "new lines for: A, B"],
+    )
+  )
+}
+
 test "a transfer can fill a line that ends in a stray line break and an odd space" with scenarios {
   with_tool(() => {
     for end in ["\r\u{a0}", "\u{c}\u{a0}", "\r\u{b}", "\r\u{85}", "\r\u{2003}", "\u{c}\u{3000}"] {

@@ -24,6 +24,13 @@ test "a postcode with words after it isn't passed over for another" with scenari
   })
 }
 
+test "a postcode with two countries after it only casts doubt on another" with scenarios {
+  with_tool(() => expect_findings(whole_areas, [
+    ("LS1 4AP England UK", "unreadable\t-\t-"),
+    ("LS1 4AP England UK, M1 1AA", "ambiguous\tLS1 4AP, M1 1AA\t-"),
+  ]))
+}
+
 test "an address in LS11 isn't sent to LS1" with scenarios {
   with_tool(() => {
     expect_findings(alike_districts, [
@@ -48,6 +55,7 @@ test "an initial isn't joined to the postcode after it" with scenarios {
   with_tool(() => expect_findings(whole_areas, [
     ("Smith, S E1 6AN", "ambiguous\tE1 6AN, SE1 6AN\t-"),
     ("Smith (s e16an)", "ambiguous\tE1 6AN, SE1 6AN\t-"),
+    ("Block E N1 9GU", "ambiguous\tN1 9GU, EN1 9GU\t-"),
     ("Smith S, E1 6AN", "served\tE1 6AN\tEast"),
     ("Smith, SE 1 6AN", "served\tSE1 6AN\tSouth"),
     ("L S1 4AP", "served\tLS1 4AP\tLeeds"),
@@ -117,6 +125,24 @@ test "changes doesn't count a mistyped postcode as its sender's" with scenarios 
         stderr: "1 change: 1 of 1 listed postcode; 1 line with no clear postcode\n",
       }
   })
+}
+
+test "punctuation is a slip's space or a second postcode's, but not a lone one's" with scenarios {
+  with_tool(() => expect_findings(whole_areas, [
+    ("LS1O-1AA (return to M1 1AA)", "unreadable\t-\t-"),
+    ("Flat B2 - Old, Leeds LS1 4AP", "unreadable\t-\t-"),
+    ("to:LS1O 1AA, M1 1AA", "unreadable\t-\t-"),
+    ("LS1-4AP", "unreadable\t-\t-"),
+  ]))
+}
+
+test "an accented letter is a second postcode's space, but not a slip's" with scenarios {
+  with_tool(() => expect_findings(whole_areas, [
+    ("Unit B2 Éire, Leeds LS1 4AP", "served\tLS1 4AP\tLeeds"),
+    ("Unit B2 É1RE, Leeds LS1 4AP", "ambiguous\tB2 1RE, LS1 4AP\t-"),
+    ("Café LS1O 1AA, Leeds LS1 4AP", "unreadable\t-\t-"),
+    ("CaféLS1O1AA, Leeds LS1 4AP", "unreadable\t-\t-"),
+  ]))
 }
 
 test "a carriage return with no line feed hides neither a gap nor a territory" with scenarios {

@@ -18,6 +18,14 @@ test "a transfer warns that a central London district doesn't cover its lettered
   })
 }
 
+test "a transfer warns even if it changes nothing" with scenarios {
+  with_tool(() => expect_transfer("West: sw1-20\n", "SW1 --to West", "West: sw1-20\n", [
+    "warning: SW1 doesn't cover SW1A-Z",
+    "no changes",
+    "no line needs to change",
+  ]))
+}
+
 test "check warns of a central London district in a range or an exception" with scenarios {
   with_tool(() => {
     write_file("file", "City: WC, !WC2\nWest: SW1-20, W1\nOuter: SW, W1A 1\nEast: E1, N1\n")
