@@ -1,3 +1,5 @@
+import ./helpers { places_in }
+
 fn expanded(typed: Str) -> Text {
   parse_entries(typed)
     .map(entry => if entry.sign is :excepted { "!{entry.place}" } else { "{entry.place}" })
@@ -104,7 +106,7 @@ test "a place has spaces only before its district's number or its sector's digit
       padded = "{space.text}{typed.lower_ascii()}{space.text}"
       for entry in [typed, "!{padded}", "{padded}-{place}", "{place}-{padded}"] {
         if is_allowed {
-          expect parse_entries(entry).map(read => read.place) == [place]
+          expect places_in(entry) == [place]
         } else {
           expect refusal(entry).contains("a comma may be missing")
         }

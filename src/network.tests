@@ -1,7 +1,5 @@
 import ./entries
-import ./spelling
-
-fn place(text: Str) -> Place { spelling.parse_place(text) else panic("not a place") }
+import ./helpers { place, places_in }
 
 // `lines` has the entries of each territory, with a "|" between territories.
 fn network_of(lines: Str) -> Network {
@@ -53,8 +51,8 @@ test "an exception beats an equal claim on its line, but not a narrower one" {
 }
 
 test "a transfer takes all that it names, even from a gap, a conflict or a narrower entry" {
-  var network = network_of("LS1-6, !LS4 2 | LS4 5, LS4 6AB, LS40 | LS4 5, LS6")
-  network.transfer([place("LS4")], 3)
+  before = network_of("LS1-6, !LS4 2 | LS4 5, LS4 6AB, LS40 | LS4 5, LS6")
+  network = before.after_transfer([place("LS4")], 3)
   for moved in ["LS4 1AA", "LS4 2AA", "LS4 5AA", "LS4 6AB"] {
     expect network.servers(place(moved)).keys() == [3]
   }
@@ -63,26 +61,23 @@ test "a transfer takes all that it names, even from a gap, a conflict or a narro
   expect network.servers(place("LS6 1AA")).keys() == [0, 2]
 }
 
-fn after_transfer(lines: Str, named: Str, to: TerritoryId) -> Network {
-  var network = network_of(lines)
-  network.transfer(entries.parse_entries(named).map(entry => entry.place), to)
-  network
-}
-
 test "a district's last sector makes it whole" {
-  expect after_transfer("LS3-4, !LS4 0-8 | LS4 0-8", "LS4 9", 1) == network_of("LS3 | LS4")
+  expect network_of("LS3-4, !LS4 0-8 | LS4 0-8").after_transfer(places_in("LS4 9"), 1)
+    == network_of("LS3 | LS4")
 }
 
 test "a territory that has lost every sector loses the district" {
-  expect after_transfer("LS3-4, !LS4 0-8 | LS4 0-8", "LS4 9", 2)
+  expect network_of("LS3-4, !LS4 0-8 | LS4 0-8").after_transfer(places_in("LS4 9"), 2)
     == network_of("LS3 | LS4 0-8 | LS4 9")
-  expect after_transfer("LS, !LS4 0-8 | LS4 0-8", "LS4 9", 2)
+  expect network_of("LS, !LS4 0-8 | LS4 0-8").after_transfer(places_in("LS4 9"), 2)
     == network_of("LS, !LS4 | LS4 0-8 | LS4 9")
 }
 
 test "merging sectors doesn't swallow a rival's postcode, or a gap" {
-  expect after_transfer("LS4 0-8 | LS4 1AB", "LS4 9", 0) == network_of("LS4 0-9 | LS4 1AB")
-  expect after_transfer("LS4 0-8, !LS4 1AB", "LS4 9", 0) == network_of("LS4 0-9, !LS4 1AB")
+  expect network_of("LS4 0-8 | LS4 1AB").after_transfer(places_in("LS4 9"), 0)
+    == network_of("LS4 0-9 | LS4 1AB")
+  expect network_of("LS4 0-8, !LS4 1AB").after_transfer(places_in("LS4 9"), 0)
+    == network_of("LS4 0-9, !LS4 1AB")
 }
 
 test "one network's entries are found in another under other ids" {

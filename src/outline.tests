@@ -1,6 +1,5 @@
 import ./entries { Entry }
-
-fn places_in(list: Str) -> List<Place> { entries.parse_entries(list).map(entry => entry.place) }
+import ./helpers { places_in }
 
 fn rest(whole: Str, named: Str) -> Text {
   left = Outline(places_in(named)).rest_of(places_in(whole)[0])

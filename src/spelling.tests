@@ -1,4 +1,4 @@
-fn place(text: Str) -> Place { parse_place(text) else panic("not a place") }
+import ./helpers { place }
 
 test "a postcode's spacing and case are repaired" {
   typed = each("LS11 5AB", "ls115ab", " LS1 15AB ", "L S 1 1 5 A B", "LS11\t5ab", "LS11\u{a0}5AB")

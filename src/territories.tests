@@ -1,9 +1,9 @@
+import ./helpers { place, places_in }
 import ./model
-import ./spelling
 
 fn served_by(text: Str, postcode: Str) -> Text {
   file = parse(text)
-  file.names(file.network.servers(spelling.parse_place(postcode) else panic("not a place")))
+  file.names(file.network.servers(place(postcode)))
 }
 
 test "names, comments, blank lines and a spreadsheet's line endings" {
@@ -55,7 +55,7 @@ test "a stray line break at either end of a line is only a space" {
 fn moved(text: Str, named: Str, to: Str, drop_empty: Bool = false) -> Text {
   var file = parse(text)
   receiver = file.find(to) else file.add_empty(to) else panic("not a name")
-  file.transfer(entries.parse_entries(named).map(entry => entry.place), receiver, drop_empty).text
+  file.transfer(places_in(named), receiver, drop_empty).text
 }
 
 test "a district splits one range and joins another" {
@@ -137,8 +137,7 @@ test "a damaged file is refused, or else can be rewritten" (position: u8, byte: 
   var file = parse(bytes.utf8_lossy()) catch _ { return }
   added = file.add_empty("New") else panic("the name is free")
   to = if to_new { added } else { 0 }
-  area = spelling.parse_place("LS") else panic("not a place")
-  expect served_by(file.transfer([area], to).text, "LS4 1AB") == file.territories[to].name
+  expect served_by(file.transfer([place("LS")], to).text, "LS4 1AB") == file.territories[to].name
 }
 
 test "the check on a transfer's text notices a wrong entry, name or line" {
@@ -176,7 +175,7 @@ test "however a file is laid out, a transfer succeeds, and keeps what it needn't
   var file = parse(model.laid_out_text(lines, has_mark))
   expect file.add_empty("New") is not none
   to = Int(receiver) % file.territories.size
-  moving = entries.parse_entries("{named[0].text}, {named[1].text}").map(entry => entry.place)
+  moving = places_in("{named[0].text}, {named[1].text}")
   rewrite = file.transfer(moving, to)
 
   old_lines = file.text.split('\n').list()
