@@ -1,5 +1,7 @@
-// A slow model of SPEC.md over a small world. It works on text, and shares no code with the
-// program.
+// A slow model of the rules in SPEC.md, README.md and NOTES.md, over a small world: who serves a
+// postcode, what assign, check and changes print, what --drop-empty removes, and the warnings. It
+// doesn't read addresses, or write a transfer's new entries. It works on text, and shares no code
+// with the program.
 
 // Few enough that they often overlap, and chosen to start alike or to add up to a whole district.
 pub table Item | text: Str {
@@ -23,10 +25,11 @@ pub table Item | text: Str {
 
 pub type Lines = [List<(Item, Sign)>; 3]
 
-pub table Sign | mark: Str {
-  plain        | ""
-  plain_too    | ""
-  exception    | "!"
+// Each case is drawn about as often, so two for a claim make claims twice as common as exceptions.
+pub table Sign  | mark: Str {
+  claimed       | ""
+  claimed_again | ""
+  excepted      | "!"
 }
 
 pub type Name = a | b | c
@@ -237,11 +240,14 @@ fn order(list: Str) -> Text {
   list.cut(',').0.cut('-').0.replace("LS10", "LS90").replace("LS11", "LS91")
 }
 
+// Writes neighboring places as a range. The sample LS1 1AC stands for all up to LS1 1ZZ.
 fn joined(run: [Text]) -> Text {
   last = run[run.size - 1].replace("1AC", "1ZZ")
   if last == run[0] { return last }
-  is_long = last == "LS11" or last.size == "LS1 1AA".size
-  "{run[0]}-{last.last_bytes(if is_long { 2 } else { 1 })}"
+
+  // A range ends in just its last part. Here that's one character, but for LS11 and a postcode.
+  end_size = if last == "LS11" or last.size == "LS1 1AA".size { 2 } else { 1 }
+  "{run[0]}-{last.last_bytes(end_size)}"
 }
 
 // The widest whole places that have only these samples, joined into ranges.
@@ -347,28 +353,28 @@ pub fn dropped(was: Str, plain: Str) -> Dropped {
 }
 
 // Places in and near the districts that are used only with a letter.
-pub table Central | text: Str {
-  ec              | "EC"
-  ec1             | "EC1"
-  ec2_4           | "EC2-4"
-  ec5_11          | "EC5-11"
-  ec1a            | "EC1A"
-  ec3m_v          | "EC3M-V"
-  ec4_sector      | "EC4 1"
-  ec4_unit        | "EC4M 7RF"
-  e1              | "E1"
-  e1w             | "E1W"
-  sw1_20          | "SW1-20"
-  sw1_sector      | "SW1A 1"
-  sw2a            | "SW2A"
-  w1              | "W1"
-  w1a_b           | "W1A-B"
-  wc0_3           | "WC0-3"
-  wc1             | "WC1"
-  wc2n            | "WC2N"
+pub table LondonItem | text: Str {
+  ec                 | "EC"
+  ec1                | "EC1"
+  ec2_4              | "EC2-4"
+  ec5_11             | "EC5-11"
+  ec1a               | "EC1A"
+  ec3m_v             | "EC3M-V"
+  ec4_sector         | "EC4 1"
+  ec4_unit           | "EC4M 7RF"
+  e1                 | "E1"
+  e1w                | "E1W"
+  sw1_20             | "SW1-20"
+  sw1_sector         | "SW1A 1"
+  sw2a               | "SW2A"
+  w1                 | "W1"
+  w1a_b              | "W1A-B"
+  wc0_3              | "WC0-3"
+  wc1                | "WC1"
+  wc2n               | "WC2N"
 }
 
-pub fn warnings(named: [Central]) -> Text {
+pub fn warnings(named: [LondonItem]) -> Text {
   places = named.flat_map(item => members(item.text))
   var lines = ""
   for district in ["EC1", "EC2", "EC3", "EC4", "SW1", "W1", "WC1", "WC2"] {

@@ -44,9 +44,9 @@ test "check warns of a central London district in a range or an exception" with 
 }
 
 test "warnings match the model, for check's whole file and for just a transfer's places" (
-  listed: List<(model.Central, model.Sign)>,
-  first: model.Central,
-  others: List<model.Central>,
+  listed: List<(model.LondonItem, model.Sign)>,
+  first: model.LondonItem,
+  others: List<model.LondonItem>,
 ) with scenarios {
   lines = listed.map(((item, sign)) => "{sign.mark}{item.text}\n")
   was = "Leeds: LS\n{lines.join("")}"
