@@ -145,6 +145,10 @@ pub fn is_slip(bytes: [u8]) -> Bool {
   claim if result { postcode_of(bytes) is none }
 
   [before, last, sector, _, _] = bytes.last_items(5) else return false
+
+  // What was meant doesn't matter, only that some postcode fits. So each O or I gets a stand-in
+  // that fits wherever anything would: an A to end a district, even after a 0, and a 0 for a
+  // sector.
   var mended = copy bytes
   if before.is_digit() and last is 'O' | 'I' { mended[bytes.size - 4] = 'A' }
   if sector is 'O' | 'I' { mended[bytes.size - 3] = '0' }
