@@ -1,6 +1,7 @@
 // A territory file: a line such as "Central: LS1-6, !LS4 2  # a comment" for each territory.
 import unicode
 import ./entries { Entry, Sign }
+import ./lines { Line }
 import ./network { Network, TerritoryId }
 import ./places { Place, Postcode }
 
@@ -37,17 +38,6 @@ fn is_name(name: Str) -> Bool {
       .any(char => char is ':' | ',' | '#' | '\t' | '\n' or char.is_unsafe_to_print())
 }
 
-// The parts of a territory's line. `label` is all that precedes the colon.
-type Line { label: Str?, list: Str }
-
-// Returns none for a blank line or a comment.
-fn split_line(line: Str) -> Line? {
-  (content, _) = line.cut('#')
-  if unicode.trim(content).is_empty() { return none }
-  (label, some(list)) = content.cut(':') else return Line { label: none, list: content }
-  Line { label, list }
-}
-
 // Names a character at which an editor may show the line as two.
 fn hidden_line_break(line: Str) -> Str? {
   for char in unicode.trim(line).chars {
@@ -68,7 +58,7 @@ pub fn parse(text: Str) -> TerritoryFile {
       fail BadLine { line_number: index + 1, reason }
     }
 
-    if split_line(typed) is some(line) { file.add_line(line, index + 1) }
+    if lines.split(typed) is some(line) { file.add_line(line, index + 1) }
   }
 
   file
@@ -172,30 +162,52 @@ pub fn TerritoryFile.add_empty(edit self, name: Str) -> TerritoryId? {
   @register(name, @text.count("\n"))
 }
 
-// Replaces a line's entries, and keeps its name, its comment and the spaces around them.
-fn with_list(typed: Str, name: Str, list: Str) -> Text {
-  line = split_line(typed) else panic("a territory's line is never blank")
-  label: Text = if line.label is some(written) { "{written}:" } else { "" }
+type Lists = Map<TerritoryId, Set<Entry>>
 
-  // A list that's read as blank may hold a stray line break, which has to stay at the line's end.
-  padded = if unicode.trim(line.list).is_empty() { "" } else { line.list.trim_end() }
-  padding = padded[..padded.size - padded.trim_start().size]
-  tail = typed[label.size + padded.size..]
-
-  // A line with neither a name nor entries would be blank, and its territory would vanish.
-  if list.is_empty() {
-    return if label.is_empty() { "{name}:{tail}" } else { label + tail }
-  }
-
-  if padded.is_empty() { "{label} {list}{tail}" } else { "{label}{padding}{list}{tail}" }
+fn split_known(typed: Str) -> Line {
+  lines.split(typed) else panic("a territory's line is never blank")
 }
 
-fn has_name(typed: Str) -> Bool { split_line(typed) is some(line) and line.label is not none }
+// Gives each territory whose entries differ its new ones, and returns those territories.
+fn TerritoryFile.write_lists(
+  self,
+  edit typed: List<Text>,
+  before: Lists,
+  after: Lists,
+) -> Set<TerritoryId> {
+  var changed = Set<TerritoryId>()
+  for id, territory in @territories {
+    if before.get(id) == after.get(id) { continue }
+    list = if after.get(id) is some(listed) { entries.format_entries(listed.keys()) } else { "" }
+    edit text = typed[territory.line_number - 1]
+    line = split_known(text).with_list(list)
 
-// Puts a name on a line that has none, and keeps all that was typed.
-fn with_name(typed: Str, name: Str) -> Text {
-  (indent, rest) = unicode.split_prefix_where(typed, char => char.is_space())
-  "{indent}{name}: {rest}"
+    // A line with neither a name nor entries would be blank, and its territory would vanish.
+    is_blank = line.label is none and list.is_empty()
+    text = if is_blank { line.with_name(territory.name).text() } else { line.text() }
+    changed.add(id)
+  }
+
+  changed
+}
+
+// A line with no name is called by its number, so below a removed line it would move up as some
+// other territory. This writes its name on each such line, and returns those territories.
+fn TerritoryFile.name_lines_after(
+  self,
+  edit typed: List<Text>,
+  first_removed: TerritoryId,
+) -> Set<TerritoryId> {
+  var named = Set<TerritoryId>()
+  for id in first_removed + 1..@territories.size {
+    edit text = typed[@territories[id].line_number - 1]
+    line = split_known(text)
+    if line.label is not none { continue }
+    text = line.with_name(@territories[id].name).text()
+    named.add(id)
+  }
+
+  named
 }
 
 // `changed` has the territories with new lines, and `removed` those with none, by their old ids.
@@ -211,35 +223,16 @@ fn TerritoryFile.rewritten(self, wanted: Network, drop_empty: Bool) -> Rewrite {
 
   before = @network.without_idle_exceptions().entries_by_territory()
   after = wanted.entries_by_territory()
+  emptied = before.keys().filter(id => not after.has(id))
+  removed: Set<TerritoryId> = if drop_empty { Set.of(emptied) } else { Set() }
+
   body = @text.trim_prefix(byte_order_mark)
-  var lines: List<Text> = body.split_inclusive('\n').map(line => "{line}")
-  var changed = Set<TerritoryId>(), removed = Set<TerritoryId>()
-  for id, territory in @territories {
-    invariant every who: TerritoryId {
-      removed.has(who) == (who < id and drop_empty and before.has(who) and not after.has(who))
-    }
-
-    edit line = lines[territory.line_number - 1]
-    if before.get(id) != after.get(id) {
-      if drop_empty and not after.has(id) {
-        line.clear()
-        removed.add(id)
-        continue
-      }
-
-      list = if after.get(id) is some(listed) { entries.format_entries(listed.keys()) } else { "" }
-      line = with_list(line, territory.name, list)
-      changed.add(id)
-    }
-
-    // A line with no name is called by its number, so it would move up as some other territory.
-    if not removed.is_empty() and not has_name(line) {
-      line = with_name(line, territory.name)
-      changed.add(id)
-    }
-  }
-
-  Rewrite { text: @text[..@text.size - body.size] + lines.join(""), changed, removed }
+  var typed: List<Text> = body.split_inclusive('\n').map(line => "{line}")
+  var changed = @write_lists(edit typed, before, after)
+  if removed.keys().min() is some(first) { changed.add_all(@name_lines_after(edit typed, first)) }
+  for id in removed { typed[@territories[id].line_number - 1].clear() }
+  changed.remove_all(removed)
+  Rewrite { text: @text[..@text.size - body.size] + typed.join(""), changed, removed }
 }
 
 // The other territories, with the line numbers that they have once these are removed.
