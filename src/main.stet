@@ -3,12 +3,16 @@ import cli
 import io
 import system
 import unicode
+import ./audit { Audit }
+import ./change_report { report_changes }
 import ./comparison { Comparison }
 import ./entries
+import ./findings { Finding }
+import ./listing { Listing }
 import ./london
 import ./network
 import ./places { Place }
-import ./reports
+import ./plans
 import ./territories { TerritoryFile }
 
 // Works out which parcel locker territory serves each British postcode.
@@ -77,7 +81,7 @@ fn each_listed<E>(path: Path?, handle: fn(Int, Str) fails E | io.Error) {
   })
 }
 
-fn read_listing(list: cli.FileOrDash?) -> reports.Listing? {
+fn read_listing(list: cli.FileOrDash?) -> Listing? {
   // No list is read unless it's named, and one with nothing in it is refused.
   claim if list is none { io.reader_or_stdin never called }
   claim if succeeds {
@@ -89,14 +93,14 @@ fn read_listing(list: cli.FileOrDash?) -> reports.Listing? {
   }
 
   source = try list
-  var listing = reports.Listing {}
+  var listing = Listing {}
   each_listed(source.path(), (_, address) => listing.add(address))
   if listing.postcodes.is_empty() and listing.unclear == 0 { fail Refusal { message: empty_list } }
   listing
 }
 
 spec fn all_were_served() -> Bool {
-  every reports.assign(_, _) returned finding { finding.status is :served }
+  every findings.assign(_, _) returned finding { finding.status is :served }
 }
 
 fn assign(options: Lookup) -> Exit {
@@ -105,9 +109,9 @@ fn assign(options: Lookup) -> Exit {
   }
 
   // A row is made for each address that's looked up, from its own finding.
-  claim if succeeds { reports.Finding.row.calls.size == reports.assign.calls.size }
-  claim before reports.Finding.row(shown, _, detail) {
-    last reports.assign(_, address) returned finding
+  claim if succeeds { Finding.row.calls.size == findings.assign.calls.size }
+  claim before Finding.row(shown, _, detail) {
+    last findings.assign(_, address) returned finding
       and identical(shown, finding)
       and detail == address
   }
@@ -115,7 +119,7 @@ fn assign(options: Lookup) -> Exit {
   file = parse_territories(options.territories.text(), io.read(options.territories.path()))
   var exit = Exit.success
   io.with_stdout(print => each_listed(options.list?.path(), (_, address) => {
-    finding = reports.assign(file, address)
+    finding = findings.assign(file, address)
     if finding.status is not :served { exit = :findings }
     print(finding.row(file, address))
   }))
@@ -129,22 +133,20 @@ fn check(options: Lookup) -> Exit {
   }
 
   // A list with nothing in it never passes.
-  claim if succeeds { reports.assign.calls.size > 0 }
+  claim if succeeds { findings.assign.calls.size > 0 }
 
   // Each finding is recorded as it is, and a row is made for each new problem.
-  claim if succeeds { reports.Audit.record.calls.size == reports.assign.calls.size }
-  claim before reports.Audit.record(_, recorded) {
-    last reports.assign(_, _) returned finding and identical(recorded, finding)
+  claim if succeeds { Audit.record.calls.size == findings.assign.calls.size }
+  claim before Audit.record(_, recorded) {
+    last findings.assign(_, _) returned finding and identical(recorded, finding)
   }
 
-  claim after reports.Audit.record(_, finding) returned true {
-    reports.Finding.row(finding, _, _) called
-  }
+  claim after Audit.record(_, finding) returned true { Finding.row(finding, _, _) called }
 
   file = parse_territories(options.territories.text(), io.read(options.territories.path()))
-  var audit = reports.Audit()
+  var audit = Audit()
   io.with_stdout(print => each_listed(options.list?.path(), (line_number, listed) => {
-    finding = reports.assign(file, listed)
+    finding = findings.assign(file, listed)
     if audit.record(finding) { print(finding.row(file, "line {line_number}: {listed}")) }
   }))
 
@@ -224,13 +226,13 @@ fn transferred(options: Transfer, named: [Place], contents: [u8]) -> Outcome {
   }
 
   rewrite = file.transfer(named, to, options.drop_empty)
-  summary = reports.rewrite_summary(file, rewrite)
+  summary = plans.rewrite_summary(file, rewrite)
   now = territories.parse(rewrite.text) catch _ { panic("a transfer's text has been read back") }
   Outcome { text: rewrite.text, summary, files: Comparison(file, now) }
 }
 
-fn Outcome.message(self, named: [Place], list: reports.Listing?) -> Text {
-  report = reports.report_changes(@files, list)
+fn Outcome.message(self, named: [Place], list: Listing?) -> Text {
+  report = report_changes(@files, list)
   "{london.warnings(named)}{report.rows}{report.summary}\n{@summary}"
 }
 
@@ -267,13 +269,13 @@ fn transfer(options: Transfer) -> Exit {
 fn changes(options: Changes) -> Exit {
   claim never uses files except [files.read]
   claim if succeeds {
-    last reports.report_changes(_, _) returned report
+    last report_changes(_, _) returned report
       and result == if report.is_clean { Exit.success } else { Exit.findings }
   }
 
   was = parse_territories(options.was.text(), io.read(options.was.path()))
   now = parse_territories(options.now.text(), io.read(options.now.path()))
-  report = reports.report_changes(Comparison(was, now), read_listing(options.list))
+  report = report_changes(Comparison(was, now), read_listing(options.list))
   io.with_stdout(print => print(report.rows))
   io.print_error(report.summary)
   if report.is_clean { :success } else { :findings }
