@@ -2,13 +2,13 @@
 import ./comparison { Change, Comparison }
 import ./entries
 import ./findings { Status, cell, has_one_server, status_of }
-import ./listing { Listing, unclear_note }
+import ./listing { PlainListing }
 import ./places { Postcode }
 
 // `listed` is how many postcodes of the list are in the change's places, if there's a list.
 data ChangeRow { change: Change, listed: Int? }
 
-fn change_rows(files: Comparison, list: Listing?) -> List<ChangeRow> {
+fn change_rows(files: Comparison, list: PlainListing?) -> List<ChangeRow> {
   // Each change has a row, which counts just the different listed postcodes in its places.
   claim result.map(row => row.change) == files.changes()
   claim every row in result {
@@ -36,7 +36,7 @@ fn ChangeRow.line(self, files: Comparison) -> Text {
   "{@status().name}\t{spelled}\t{cell(before)}\t{cell(after)}\t{count}\n"
 }
 
-fn change_summary(rows: [ChangeRow], list: Listing?) -> Text {
+fn change_summary(rows: [ChangeRow], list: PlainListing?) -> Text {
   changes: Text = if rows.is_empty() {
     "no changes"
   } else {
@@ -46,12 +46,12 @@ fn change_summary(rows: [ChangeRow], list: Listing?) -> Text {
   listing = list else return changes
   changed = rows.filter_map(row => row.listed).sum()
   total = listing.postcodes.size.with_noun("listed postcode", "listed postcodes")
-  "{changes}: {changed.with_commas()} of {total}{unclear_note(listing.unclear)}"
+  "{changes}: {changed.with_commas()} of {total}{listing.unclear_text()}"
 }
 
 pub data ChangeReport { rows: Text, summary: Text, is_clean: Bool }
 
-pub fn report_changes(files: Comparison, list: Listing?) -> ChangeReport {
+pub fn report_changes(files: Comparison, list: PlainListing?) -> ChangeReport {
   // An edit passes just when each postcode that it changed has one server, and no line is unclear.
   claim result.is_clean
     == ((list?.unclear else 0) == 0 and every postcode: Postcode {

@@ -8,7 +8,7 @@ import ./change_report { report_changes }
 import ./comparison { Comparison }
 import ./entries
 import ./findings { Finding }
-import ./listing { Listing }
+import ./listing { Listing, PlainListing, add_address }
 import ./london
 import ./network
 import ./places { Place }
@@ -61,8 +61,6 @@ table Exit | code: u8 {
 // Why a command couldn't do its job, in words for the user.
 data Refusal { message: Text }
 
-const empty_list = "no postcodes to check"
-
 fn parse_territories(name: Str, contents: [u8]) -> TerritoryFile {
   text = contents.utf8() else fail Refusal { message: "{name}: the file isn't UTF-8" }
   territories.parse(text) catch e {
@@ -81,7 +79,11 @@ fn each_listed<E>(path: Path?, handle: fn(Int, Str) fails E | io.Error) {
   })
 }
 
-fn read_listing(list: cli.FileOrDash?) -> Listing? {
+fn refuse_if_empty<Note>(listing: Listing<Note>) {
+  if listing.is_empty() { fail Refusal { message: "no postcodes to check" } }
+}
+
+fn read_listing(list: cli.FileOrDash?) -> PlainListing? {
   // No list is read unless it's named, and one with nothing in it is refused.
   claim if list is none { io.reader_or_stdin never called }
   claim if succeeds {
@@ -93,9 +95,9 @@ fn read_listing(list: cli.FileOrDash?) -> Listing? {
   }
 
   source = try list
-  var listing = Listing {}
-  each_listed(source.path(), (_, address) => listing.add(address))
-  if listing.postcodes.is_empty() and listing.unclear == 0 { fail Refusal { message: empty_list } }
+  var listing = PlainListing {}
+  each_listed(source.path(), (_, address) => add_address(edit listing, address))
+  refuse_if_empty(listing)
   listing
 }
 
@@ -153,7 +155,7 @@ fn check(options: Lookup) -> Exit {
   // Proving this apart from the test for an empty list keeps the search short.
   prove audit.is_clean() == all_were_served()
 
-  if audit.is_empty() { fail Refusal { message: empty_list } }
+  refuse_if_empty(audit.listing)
   io.print_error(london.warnings(file.network.named_places()) + audit.summary())
   if audit.is_clean() { :success } else { :findings }
 }
@@ -231,7 +233,7 @@ fn transferred(options: Transfer, named: [Place], contents: [u8]) -> Outcome {
   Outcome { text: rewrite.text, summary, files: Comparison(file, now) }
 }
 
-fn Outcome.message(self, named: [Place], list: Listing?) -> Text {
+fn Outcome.message(self, named: [Place], list: PlainListing?) -> Text {
   report = report_changes(@files, list)
   "{london.warnings(named)}{report.rows}{report.summary}\n{@summary}"
 }
