@@ -196,7 +196,7 @@ fn transferred(options: Transfer, named: [Place], contents: [u8]) -> Outcome {
       and territories.parse(result.text) returns now
       and every id, territory in was.territories {
         receiver = was.find(unicode.trim(options.to)) else was.territories.size
-        moved = was.network.after_transfer(named, receiver)
+        moved = was.network.reassigned(named, receiver)
         is_removed = now.find(territory.name) is none
         is_emptied = was.network.has_claim(id) and not moved.has_entry(id)
         is_removed == (options.drop_empty and is_emptied)
@@ -227,9 +227,8 @@ fn transferred(options: Transfer, named: [Place], contents: [u8]) -> Outcome {
     }
   }
 
-  rewrite = file.transfer(named, to, options.drop_empty)
+  (rewrite, now) = file.rewrite(named, to, options.drop_empty)
   summary = plans.rewrite_summary(file, rewrite)
-  now = territories.parse(rewrite.text) catch _ { panic("a transfer's text has been read back") }
   Outcome { text: rewrite.text, summary, files: Comparison(file, now) }
 }
 

@@ -1,5 +1,5 @@
 // The entries of all territories, and the rule for which of them serves a place.
-part transfer, compaction, lemmas
+part reassigning, compaction, lemmas
 
 import ./entries { Entry, Sign }
 import ./places { Digit, District, Level, Place, Postcode, Sector }

@@ -52,7 +52,7 @@ test "an exception beats an equal claim on its line, but not a narrower one" {
 
 test "a transfer takes all that it names, even from a gap, a conflict or a narrower entry" {
   before = network_of("LS1-6, !LS4 2 | LS4 5, LS4 6AB, LS40 | LS4 5, LS6")
-  network = before.after_transfer([place("LS4")], 3)
+  network = before.reassigned([place("LS4")], 3)
   for moved in ["LS4 1AA", "LS4 2AA", "LS4 5AA", "LS4 6AB"] {
     expect network.servers(place(moved)).keys() == [3]
   }
@@ -62,21 +62,21 @@ test "a transfer takes all that it names, even from a gap, a conflict or a narro
 }
 
 test "a district's last sector makes it whole" {
-  expect network_of("LS3-4, !LS4 0-8 | LS4 0-8").after_transfer(places_in("LS4 9"), 1)
+  expect network_of("LS3-4, !LS4 0-8 | LS4 0-8").reassigned(places_in("LS4 9"), 1)
     == network_of("LS3 | LS4")
 }
 
 test "a territory that has lost every sector loses the district" {
-  expect network_of("LS3-4, !LS4 0-8 | LS4 0-8").after_transfer(places_in("LS4 9"), 2)
+  expect network_of("LS3-4, !LS4 0-8 | LS4 0-8").reassigned(places_in("LS4 9"), 2)
     == network_of("LS3 | LS4 0-8 | LS4 9")
-  expect network_of("LS, !LS4 0-8 | LS4 0-8").after_transfer(places_in("LS4 9"), 2)
+  expect network_of("LS, !LS4 0-8 | LS4 0-8").reassigned(places_in("LS4 9"), 2)
     == network_of("LS, !LS4 | LS4 0-8 | LS4 9")
 }
 
 test "merging sectors doesn't swallow a rival's postcode, or a gap" {
-  expect network_of("LS4 0-8 | LS4 1AB").after_transfer(places_in("LS4 9"), 0)
+  expect network_of("LS4 0-8 | LS4 1AB").reassigned(places_in("LS4 9"), 0)
     == network_of("LS4 0-9 | LS4 1AB")
-  expect network_of("LS4 0-8, !LS4 1AB").after_transfer(places_in("LS4 9"), 0)
+  expect network_of("LS4 0-8, !LS4 1AB").reassigned(places_in("LS4 9"), 0)
     == network_of("LS4 0-9, !LS4 1AB")
 }
 

@@ -66,7 +66,7 @@ pub data Rewrite { text: Text, changed: Set<TerritoryId>, removed: Set<Territory
 
 // Writes new lines for the territories whose entries differ in `wanted`. With `drop_empty`, it
 // removes those that would have no entries.
-fn TerritoryFile.rewritten(self, wanted: Network, drop_empty: Bool) -> Rewrite {
+fn TerritoryFile.write_lines(self, wanted: Network, drop_empty: Bool) -> Rewrite {
   claim drop_empty or result.removed.is_empty()
   claim every id: TerritoryId {
     result.removed.has(id) == (drop_empty and @network.has_claim(id) and not wanted.has_entry(id))
@@ -114,10 +114,17 @@ pub spec fn TerritoryFile.serves(self, key: Text, postcode: Postcode) -> Bool {
   @by_name.get(key) is some(id) and @network.serves(id, :unit(postcode))
 }
 
-// Whether the text has the remaining territories, on their lines, with the entries in `wanted`.
-fn TerritoryFile.reads_back(self, text: Str, wanted: Network, removed: Set<TerritoryId>) -> Bool {
-  claim if result {
+// Reads the text, if it has the remaining territories, on their lines, with the entries in
+// `wanted`.
+fn TerritoryFile.read_back(
+  self,
+  text: Str,
+  wanted: Network,
+  removed: Set<TerritoryId>,
+) -> TerritoryFile? {
+  claim if result is some(now) {
     parse(text) returns file
+      and identical(now, file)
       and (if removed.is_empty() { file.territories == @territories })
       and (every id, territory in @territories {
         (file.find(territory.name) is none) == removed.has(id)
@@ -128,14 +135,12 @@ fn TerritoryFile.reads_back(self, text: Str, wanted: Network, removed: Set<Terri
       }
   }
 
-  file = parse(text) catch _ { return false }
+  file = parse(text) catch _ { return none }
   compacted = file.network.without_idle_exceptions()
   there = file.namesakes_in(self)
   back = @namesakes_in(file)
-  if file.territories != @remaining(removed) { return false }
-  if not compacted.is_within(wanted, there) or not wanted.is_within(compacted, back) {
-    return false
-  }
+  if file.territories != @remaining(removed) { return none }
+  if not compacted.is_within(wanted, there) or not wanted.is_within(compacted, back) { return none }
 
   prove every key: Text, postcode: Postcode {
     file.serves(key, postcode)
@@ -145,7 +150,7 @@ fn TerritoryFile.reads_back(self, text: Str, wanted: Network, removed: Set<Terri
     network.equal_networks_agree(wanted, compacted, back, there, postcode)
   }
 
-  true
+  file
 }
 
 // The postcodes in `named` are served by the territory with the key `to` alone, and every other by
@@ -157,41 +162,40 @@ pub spec fn is_transfer(was: TerritoryFile, now: TerritoryFile, named: [Place], 
   }
 }
 
-// Returns the file as it should read once the named places belong to `to`. With `drop_empty`, the
-// lines that this empties are removed.
-pub fn TerritoryFile.transfer(
+// Returns the new text once the named places belong to `to`, and the file that it reads back as.
+// With `drop_empty`, the lines that this empties are removed.
+pub fn TerritoryFile.rewrite(
   self,
   named: [Place],
   to: TerritoryId,
   drop_empty: Bool = false,
-) -> Rewrite {
+) -> (Rewrite, TerritoryFile) {
   require to < @territories.size
-  claim parse(result.text) returns file
+  claim parse(result.0.text) returns file
+    and identical(result.1, file)
     and is_transfer(self, file, named, unicode.name_key(@territories[to].name))
     and (drop_empty or file.territories == @territories)
     and every id, territory in @territories {
-      (file.find(territory.name) is none) == result.removed.has(id)
+      (file.find(territory.name) is none) == result.0.removed.has(id)
     }
 
   claim every id: TerritoryId {
-    moved = @network.after_transfer(named, to)
-    result.removed.has(id) == (drop_empty and @network.has_claim(id) and not moved.has_entry(id))
+    moved = @network.reassigned(named, to)
+    result.0.removed.has(id) == (drop_empty and @network.has_claim(id) and not moved.has_entry(id))
   }
 
   // No territory is removed while it serves a postcode that wasn't named.
-  claim every id in result.removed {
+  claim every id in result.0.removed {
     every postcode: Postcode {
       if @network.serves(id, :unit(postcode)) { postcode.is_in(named) }
     }
   }
 
-  wanted = @network.after_transfer(named, to)
-  rewrite = @rewritten(wanted, drop_empty)
+  wanted = @network.reassigned(named, to)
+  rewrite = @write_lines(wanted, drop_empty)
 
   // Writing the text isn't proved, so it's checked before anyone can save it.
-  if not @reads_back(rewrite.text, wanted, rewrite.removed) {
-    panic("the rewritten lines don't say what they should")
-  }
-
-  rewrite
+  now = @read_back(rewrite.text, wanted, rewrite.removed)
+    else panic("the rewritten lines don't say what they should")
+  (rewrite, now)
 }

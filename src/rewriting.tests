@@ -10,7 +10,7 @@ test "a stray line break at either end of a line is only a space" {
 fn moved(text: Str, named: Str, to: Str, drop_empty: Bool = false) -> Text {
   var file = parse(text)
   receiver = file.find(to) else file.add_empty(to) else panic("not a name")
-  file.transfer(places_in(named), receiver, drop_empty).text
+  file.rewrite(places_in(named), receiver, drop_empty).0.text
 }
 
 test "a district splits one range and joins another" {
@@ -92,12 +92,12 @@ test "a damaged file is refused, or else can be rewritten" (position: u8, byte: 
   var file = parse(bytes.utf8_lossy()) catch _ { return }
   added = file.add_empty("New") else panic("the name is free")
   to = if to_new { added } else { 0 }
-  expect served_by(file.transfer([place("LS")], to).text, "LS4 1AB") == file.territories[to].name
+  expect served_by(file.rewrite([place("LS")], to).0.text, "LS4 1AB") == file.territories[to].name
 }
 
 test "the check on a transfer's text notices a wrong entry, name or line" {
   file = parse("A: LS1-2, !LS1 1\nB: LS3\nC:\n")
-  expect file.reads_back("A: LS2, !LS1 1, LS1, !M1 # x\nB: ls3\nC:", file.network, Set())
+  expect file.read_back("A: LS2, !LS1 1, LS1, !M1 # x\nB: ls3\nC:", file.network, Set()) is not none
 
   wrong = each(
     "A: LS1-2\nB: LS3\nC:\n",
@@ -108,19 +108,19 @@ test "the check on a transfer's text notices a wrong entry, name or line" {
     "A: LS1-2, !LS1 1\nB: LS3\n",
     "A: LS1-2, !LS1 1\nB: LS3,\nC:\n",
   )
-  expect not file.reads_back(wrong, file.network, Set())
+  expect file.read_back(wrong, file.network, Set()) is none
 }
 
 test "the check on a transfer's text notices a wrong removal, or a line that lost its name" {
   file = parse("A:\nB:\nLS1\n")
-  expect file.reads_back("B:\nline 3: LS1\n", file.network, Set.of([0]))
+  expect file.read_back("B:\nline 3: LS1\n", file.network, Set.of([0])) is not none
 
   wrong = each("A:\nB:\nLS1\n", "A:\nline 3: LS1\n", "line 3: LS1\n", "B:\nLS1\n", "\nB:\nLS1\n")
-  expect not file.reads_back(wrong, file.network, Set.of([0]))
-  expect not file.reads_back("A:\nB:\n", file.network, Set.of([2]))
+  expect file.read_back(wrong, file.network, Set.of([0])) is none
+  expect file.read_back("A:\nB:\n", file.network, Set.of([2])) is none
 }
 
-// The claim on `transfer` would hold if it always panicked, so this shows that it doesn't.
+// The claim on `rewrite` would hold if it always panicked, so this shows that it doesn't.
 test "however a file is laid out, a transfer succeeds, and keeps what it needn't change" (
   lines: [model.LaidOut; 3],
   named: [model.Item; 2],
@@ -131,7 +131,7 @@ test "however a file is laid out, a transfer succeeds, and keeps what it needn't
   expect file.add_empty("New") is not none
   to = Int(receiver) % file.territories.size
   moving = places_in("{named[0].text}, {named[1].text}")
-  rewrite = file.transfer(moving, to)
+  (rewrite, _) = file.rewrite(moving, to)
 
   old_lines = file.text.split('\n').list()
   new_lines = rewrite.text.split('\n').list()

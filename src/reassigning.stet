@@ -1,4 +1,4 @@
-// Hands a place over to a territory.
+// Works out the entries that a transfer leaves, by handing each place over in turn.
 part of network
 
 // Removes every entry for a place that's strictly inside this one.
@@ -143,24 +143,18 @@ fn districts_around(named: [Place]) -> Set<District> {
   districts
 }
 
-pub fn Network.transfer(edit self, named: [Place], to: TerritoryId) {
-  claim is_transfer(old self, self, named, to)
-
-  for done, place in named {
-    invariant is_transfer(old self, self, named[..done], to)
-
-    @hand_over(place, to)
-  }
-
-  for district in districts_around(named) { @merge_sectors(district, to) }
-
-  self = @without_idle_exceptions()
-}
-
-pub fn Network.after_transfer(self, named: [Place], to: TerritoryId) -> Network {
+// The entries once the named places belong to `to`.
+pub fn Network.reassigned(self, named: [Place], to: TerritoryId) -> Network {
   claim is_transfer(self, result, named, to)
 
   var moved = copy self
-  moved.transfer(named, to)
-  moved
+  for done, place in named {
+    invariant is_transfer(self, moved, named[..done], to)
+
+    moved.hand_over(place, to)
+  }
+
+  for district in districts_around(named) { moved.merge_sectors(district, to) }
+
+  moved.without_idle_exceptions()
 }
