@@ -10,9 +10,9 @@ import ./entries
 import ./findings { Finding }
 import ./listing { Listing, PlainListing, add_address }
 import ./london
-import ./network
-import ./places { Place }
-import ./plans
+import ./network { TerritoryId }
+import ./places { Place, Postcode }
+import ./plans { Plan }
 import ./territories { TerritoryFile }
 
 // Works out which parcel locker territory serves each British postcode.
@@ -175,9 +175,33 @@ fn parse_named(typed: Str) -> List<Place> {
   listed.map(entry => entry.place)
 }
 
-data Outcome { text: Text, summary: Text, files: Comparison }
+// The territory that --to names. A new one has to be asked for, or a mistyped name would make one.
+fn choose_receiver(edit file: TerritoryFile, options: Transfer) -> TerritoryId {
+  // Starting a territory changes nothing for the others.
+  claim every key: Text, postcode: Postcode {
+    file.serves(key, postcode) == (old file).serves(key, postcode)
+  }
 
-fn transferred(options: Transfer, named: [Place], contents: [u8]) -> Outcome {
+  claim identical(file.network, old file.network)
+    and (old file.territories).is_prefix_of(file.territories)
+  claim if succeeds {
+    file.find(unicode.trim(options.to)) == result
+      and result == ((old file).find(unicode.trim(options.to)) else (old file.territories).size)
+  }
+
+  name = unicode.trim(options.to)
+  match (file.find(name), options.new) {
+    (some(known), false) => known
+    (none, true) => file.add_empty(name) else fail Refusal { message: territories.name_rule }
+    (some(_), true) => fail Refusal { message: "\"{name}\" is already a territory" }
+    (none, false) => fail Refusal {
+      message: "no territory is called \"{name}\" (--new starts one)",
+    }
+  }
+}
+
+// Works out the new file from the old one's contents, without printing or saving anything.
+fn plan_transfer(options: Transfer, named: [Place], contents: [u8]) -> Plan {
   // From the old text to the new, the places go to the territory that --to names, and no others
   // move.
   claim if succeeds {
@@ -200,7 +224,7 @@ fn transferred(options: Transfer, named: [Place], contents: [u8]) -> Outcome {
         is_removed = now.find(territory.name) is none
         is_emptied = was.network.has_claim(id) and not moved.has_entry(id)
         is_removed == (options.drop_empty and is_emptied)
-          and if is_removed { result.summary.contains(territory.name) }
+          and if is_removed { result.edits.contains(territory.name) }
       }
   }
 
@@ -215,55 +239,42 @@ fn transferred(options: Transfer, named: [Place], contents: [u8]) -> Outcome {
   }
 
   var file = parse_territories(options.territories.text(), contents)
-  name = unicode.trim(options.to)
-
-  // A new territory has to be asked for, or a mistyped name would make one.
-  to = match (file.find(name), options.new) {
-    (some(known), false) => known
-    (none, true) => file.add_empty(name) else fail Refusal { message: territories.name_rule }
-    (some(_), true) => fail Refusal { message: "\"{name}\" is already a territory" }
-    (none, false) => fail Refusal {
-      message: "no territory is called \"{name}\" (--new starts one)",
-    }
-  }
-
+  to = choose_receiver(edit file, options)
   (rewrite, now) = file.rewrite(named, to, options.drop_empty)
-  summary = plans.rewrite_summary(file, rewrite)
-  Outcome { text: rewrite.text, summary, files: Comparison(file, now) }
+  Plan(file, rewrite, now)
 }
 
-fn Outcome.message(self, named: [Place], list: PlainListing?) -> Text {
-  report = report_changes(@files, list)
-  "{london.warnings(named)}{report.rows}{report.summary}\n{@summary}"
+fn print_transfer(options: Transfer, named: [Place]) -> Plan {
+  plan = plan_transfer(options, named, io.read(options.territories.path()))
+  io.with_stdout(print => print(plan.text))
+  plan
+}
+
+fn save_transfer(options: Transfer, named: [Place]) -> Plan {
+  path = options.territories.path()
+
+  // The closure runs again if the file is edited meanwhile, and its last plan is what's saved.
+  var latest: Plan? = none
+  io.update(path, contents => {
+    plan = plan_transfer(options, named, contents else fail io.error(path, :missing))
+    bytes = copy plan.text.bytes
+    latest = plan
+    bytes
+  })
+
+  latest else panic("a file isn't updated without being read")
 }
 
 fn transfer(options: Transfer) -> Exit {
   // The places that move are all of those that were typed, whether or not the file is saved.
-  claim before transferred(given, moving, _) {
+  claim before plan_transfer(given, moving, _) {
     identical(given, options) and parse_named(options.places) returns typed and moving == typed
   }
 
   named = parse_named(options.places)
   list = read_listing(options.list)
-  path = options.territories.path()
-  if options.write {
-    // The closure runs again if the file is edited meanwhile, and its last outcome is what's saved.
-    var latest: Outcome? = none
-    io.update(path, contents => {
-      outcome = transferred(options, named, contents else fail io.error(path, :missing))
-      bytes = copy outcome.text.bytes
-      latest = outcome
-      bytes
-    })
-
-    saved = latest else panic("a file isn't updated without being read")
-    io.print_error(saved.message(named, list))
-  } else {
-    outcome = transferred(options, named, io.read(path))
-    io.with_stdout(print => print(outcome.text))
-    io.print_error("{outcome.message(named, list)} (not saved without --write)")
-  }
-
+  plan = if options.write { save_transfer(options, named) } else { print_transfer(options, named) }
+  io.print_error(plan.message(named, list, options.write))
   :success
 }
 
