@@ -19,43 +19,40 @@ fn split_known(typed: Str) -> Line {
   lines.split(typed) else panic("a territory's line is never blank")
 }
 
-// Gives each territory whose entries differ its new ones, and returns those territories.
-fn TerritoryFile.write_lists(
+// Gives these territories their new entries.
+fn TerritoryFile.replace_lists(
   self,
   edit typed: List<Text>,
-  before: Lists,
-  after: Lists,
-) -> Set<TerritoryId> {
-  var changed = Set<TerritoryId>()
-  for id, territory in @territories {
-    if before.get(id) == after.get(id) { continue }
-    list = if after.get(id) is some(listed) { entries.format_entries(listed.keys()) } else { "" }
-    edit text = typed[territory.line_number - 1]
+  relisted: [TerritoryId],
+  lists: Lists,
+) {
+  for id in relisted {
+    list = if lists.get(id) is some(listed) { entries.format_entries(listed.keys()) } else { "" }
+    edit text = typed[@territories[id].line_number - 1]
     line = split_known(text).with_list(list)
 
     // A line with neither a name nor entries would be blank, and its territory would vanish.
     is_blank = line.label is none and list.is_empty()
-    text = if is_blank { line.with_name(territory.name).text() } else { line.text() }
-    changed.add(id)
+    text = if is_blank { line.with_name(@territories[id].name).text() } else { line.text() }
   }
-
-  changed
 }
 
 // A line with no name is called by its number, so below a removed line it would move up as some
 // other territory. This writes its name on each such line, and returns those territories.
-fn TerritoryFile.name_lines_after(
+fn TerritoryFile.name_moved_lines(
   self,
   edit typed: List<Text>,
-  first_removed: TerritoryId,
-) -> Set<TerritoryId> {
-  var named = Set<TerritoryId>()
-  for id in first_removed + 1..@territories.size {
+  removed: Set<TerritoryId>,
+) -> List<TerritoryId> {
+  var named = List<TerritoryId>()
+  first_removed = removed.keys().min() else return named
+  for id in first_removed..@territories.size {
+    if removed.has(id) { continue }
     edit text = typed[@territories[id].line_number - 1]
     line = split_known(text)
     if line.label is not none { continue }
     text = line.with_name(@territories[id].name).text()
-    named.add(id)
+    named.push(id)
   }
 
   named
@@ -76,14 +73,17 @@ fn TerritoryFile.write_lines(self, wanted: Network, drop_empty: Bool) -> Rewrite
   after = wanted.entries_by_territory()
   emptied = before.keys().filter(id => not after.has(id))
   removed: Set<TerritoryId> = if drop_empty { Set.of(emptied) } else { Set() }
+  var relisted: List<TerritoryId> = List.filled_by(@territories.size, id => id)
+  relisted.retain(id => before.get(id) != after.get(id) and not removed.has(id))
 
   body = @text.trim_prefix(byte_order_mark)
   var typed: List<Text> = body.split_inclusive('\n').map(line => "{line}")
-  var changed = @write_lists(edit typed, before, after)
-  if removed.keys().min() is some(first) { changed.add_all(@name_lines_after(edit typed, first)) }
+  @replace_lists(edit typed, relisted, after)
+  named = @name_moved_lines(edit typed, removed)
   for id in removed { typed[@territories[id].line_number - 1].clear() }
-  changed.remove_all(removed)
-  Rewrite { text: @text[..@text.size - body.size] + typed.join(""), changed, removed }
+
+  mark = if @text.starts_with(byte_order_mark) { byte_order_mark } else { "" }
+  Rewrite { text: mark + typed.join(""), changed: Set.of(relisted + named), removed }
 }
 
 // The other territories, with the line numbers that they have once these are removed.

@@ -37,8 +37,9 @@ fn is_name(name: Str) -> Bool {
   not name.is_empty()
     and name == unicode.trim(name)
     and not name.contains(byte_order_mark)
-    and not name.char_list()
-      .any(char => char is ':' | ',' | '#' | '\t' | '\n' or char.is_unsafe_to_print())
+    and not name.chars.any(
+      char => char is ':' | ',' | '#' | '\t' | '\n' or char.is_unsafe_to_print()
+    )
 }
 
 // Names a character at which an editor may show the line as two.
