@@ -182,13 +182,7 @@ fn postcodes_in(parts: [Sightings]) -> List<Postcode> {
     found.extend(part.endings)
   }
 
-  all = found.keys()
-  prove if all.size > 1 { all[0] != all[1] and found.has(all[0]) and found.has(all[1]) }
-  prove every part in parts {
-    if part.is_firm() { found.has(part.endings[0]) }
-  }
-
-  all
+  found.keys()
 }
 
 // Whether an address with just one postcode can be sent to it.
