@@ -22,7 +22,11 @@ pub fn Listing.add(edit self, readings: [Postcode], take note: Note) -> Note? {
   none
 }
 
-pub fn Listing.is_empty(self) -> Bool { @postcodes.is_empty() and @unclear == 0 }
+pub fn Listing.is_empty(self) -> Bool {
+  claim result == (@postcodes.size + @unclear == 0)
+
+  @postcodes.is_empty() and @unclear == 0
+}
 
 // The end of a summary.
 pub fn Listing.unclear_text(self) -> Text {
