@@ -10,6 +10,8 @@ pub spec fn is_plain(text: [u8]) -> Bool {
 pub fn normalized(text: Str) -> Text {
   claim if is_plain(text) { result == text }
 
+  // Nearly every line of a list has only printable ASCII, and so no space to replace.
+  if text.bytes.all(byte => byte is ' '..='~') { return text.upper_ascii() }
   var plain = ""
   for char in text.chars {
     invariant if is_plain(text) { plain + _rest == text and is_plain(_rest) }
